@@ -1,0 +1,20 @@
+import ./schedule { Position }
+
+fn lift_at(id: LiftId, second: Int) -> Lift {
+  reading = Reading { position: Position { x: 0, y: 0 }, tag: none }
+  Lift { id, time: Moment.from_seconds(second), reading }
+}
+
+test "lifts are ordered by time and then by id, and a repeated upload counts once" {
+  uploaded = [lift_at("a", 9), lift_at("c", 5), lift_at("b", 5), lift_at("a", 9)]
+  expect in_order(uploaded).map(lift => lift.id).join(" ") == "b c a"
+}
+
+test "two different lifts can't share an id" {
+  expect in_order([lift_at("a", 1), lift_at("a", 2)]) fails ConflictingLifts { id: "a" }
+}
+
+test "an id can't name another path" {
+  expect not is_lift_id(each("", "..", "a/b", "a b", "é"))
+  expect is_lift_id("T7-20270107_0001")
+}

@@ -1,0 +1,101 @@
+// Decides which of a day's lifts are paid for, which are overages, and which need a person's look.
+import ./lifts { Lift }
+import ./schedule { Bin, Customer, Schedule, Tolerance, is_best_match }
+
+// Why a lift matched no bin.
+pub table Flag | reason: Str {
+  untagged     | "no tag was read and no bin is near"
+  unknown_tag  | "the tag isn't on the schedule"
+  too_far      | "the bin with this tag is beyond the tolerance"
+}
+
+pub type Verdict = paid(Bin) | overage(Bin) | flagged(Flag)
+pub data Finding { lift: Lift, verdict: Verdict }
+
+pub fn Verdict.bin(self) -> Bin? {
+  match self {
+    :paid(bin) | :overage(bin) => bin
+    :flagged(_) => none
+  }
+}
+
+pub spec fn paid_lifts(bins: [Bin], customer: Text) -> Int {
+  bins.sum(bin => if bin.customer == customer { Int(bin.paid_lifts) } else { 0 })
+}
+
+pub spec fn matched_lifts(findings: [Finding], customer: Text) -> Int {
+  findings.count(each => each.verdict is :paid(bin) | :overage(bin) and bin.customer == customer)
+}
+
+pub spec fn overages(findings: [Finding], customer: Text) -> Int {
+  findings.count(each => each.verdict is :overage(bin) and bin.customer == customer)
+}
+
+// A customer's paid lifts are pooled over all of their bins.
+fn allowances(bins: [Bin]) -> Map<Customer, Int> {
+  claim every customer: Customer { (result.get(customer) else 0) == paid_lifts(bins, customer) }
+
+  var totals = Map<Customer, Int>()
+  for at, bin in bins {
+    invariant every customer: Customer {
+      (totals.get(customer) else 0) == paid_lifts(bins[..at], customer)
+    }
+
+    totals.get_or_insert(bin.customer, 0) += bin.paid_lifts
+  }
+
+  totals
+}
+
+fn flag_for(lift: Lift, scheduled_tags: Set<Text>) -> Flag {
+  tag = lift.reading.tag else return :untagged
+  if scheduled_tags.has(tag) { :too_far } else { :unknown_tag }
+}
+
+// Gives each lift a verdict. The lifts that come first use up a customer's paid lifts, so a late
+// upload can add overages, but never takes back one that may already have been billed.
+pub fn reconcile(day: Schedule, lifts: [Lift], tolerance: Tolerance) -> List<Finding> {
+  claim result.size == lifts.size
+  claim every at, finding in result {
+    finding.lift == lifts[at]
+      and is_best_match(finding.verdict.bin(), day.bins, finding.lift.reading, tolerance)
+  }
+
+  claim every customer: Customer {
+    overages(result, customer)
+      == max(matched_lifts(result, customer) - paid_lifts(day.bins, customer), 0)
+  }
+
+  // Nobody pays extra for a lift until they've had every lift that they paid for.
+  claim every at, finding in result {
+    if finding.verdict is :overage(bin) {
+      matched_lifts(result[..at], bin.customer) >= paid_lifts(day.bins, bin.customer)
+    }
+  }
+
+  tags = Set.of(day.bins.filter_map(bin => bin.tag))
+  var unused = allowances(day.bins), findings = List<Finding>()
+  for lift in lifts {
+    invariant every customer: Customer {
+      (unused.get(customer) else 0)
+        == max(paid_lifts(day.bins, customer) - matched_lifts(findings, customer), 0)
+    }
+
+    verdict: Verdict = match day.find_match(lift.reading, tolerance) {
+      none => :flagged(flag_for(lift, tags))
+      some(bin) => if use_one(edit unused, bin.customer) { :paid(bin) } else { :overage(bin) }
+    }
+
+    findings.push(Finding { lift, verdict })
+  }
+
+  findings
+}
+
+// Returns false if the customer has no paid lifts left.
+fn use_one(edit unused: Map<Customer, Int>, customer: Customer) -> Bool {
+  edit left = unused.get(customer) else return false
+  if left == 0 { return false }
+  left -= 1
+  true
+}

@@ -1,0 +1,91 @@
+import ./schedule { Position, Reading }
+
+// A crowded little map, where ties and shared customers are common.
+type Small = Int where -3 <= it <= 3
+type Few = u32 where it <= 2
+type Name = ann | bob
+data SampleBin { owner: Name, x: Small, y: Small, paid: Few }
+data SampleLift { x: Small, y: Small, tag: Few? }
+
+// The ids count down, so that the order of the list doesn't settle a tie.
+fn bins_of(samples: [SampleBin]) -> List<Bin> {
+  List.filled_by(samples.size, at => Bin {
+    id: u64(samples.size - at),
+    customer: samples[at].owner.name,
+    tag: "tag{at}",
+    position: Position { x: samples[at].x, y: samples[at].y },
+    paid_lifts: samples[at].paid,
+  })
+}
+
+fn lifts_of(samples: [SampleLift]) -> List<Lift> {
+  List.filled_by(samples.size, at => Lift {
+    id: "L{at}",
+    time: Moment.from_seconds(at),
+    reading: Reading {
+      position: Position { x: samples[at].x, y: samples[at].y },
+      tag: samples[at].tag.map(n => "tag{n}"),
+    },
+  })
+}
+
+// The spec's words, done the slow way.
+fn model_match(bins: [Bin], lift: Lift, tolerance: Int) -> Bin? {
+  here = lift.reading.position
+  for squared in 0..=tolerance * tolerance {
+    for bin in bins.sorted_by(each => each.id) {
+      if lift.reading.tag is some(tag) and bin.tag != tag { continue }
+      if (bin.position.x - here.x).pow(2) + (bin.position.y - here.y).pow(2) == squared {
+        return bin
+      }
+    }
+  }
+
+  none
+}
+
+test "matches and overage counts agree with a simple model" (
+  sample_bins: List<SampleBin>,
+  sample_lifts: List<SampleLift>,
+  tolerance: Few,
+) {
+  (bins, day_lifts) = (bins_of(sample_bins), lifts_of(sample_lifts))
+  findings = reconcile(Schedule(bins), day_lifts, tolerance)
+  expected = day_lifts.map(lift => model_match(bins, lift, tolerance))
+  expect findings.map(finding => finding.verdict.bin()) == expected
+
+  for owner in Name.all {
+    matched = expected.count(bin => bin?.customer == owner.name)
+    paid = sample_bins.filter(bin => bin.owner == owner).sum(bin => Int(bin.paid))
+    extra = findings.count(each => each.verdict is :overage(bin) and bin.customer == owner.name)
+    expect extra == max(matched - paid, 0)
+  }
+}
+
+test "a late upload never takes back an overage" (
+  sample_bins: List<SampleBin>,
+  sample_lifts: List<(SampleLift, Bool)>,
+) {
+  day = Schedule(bins_of(sample_bins))
+  all = lifts_of(sample_lifts.map(((lift, _)) => lift))
+  var early = List<Lift>()
+  for at, (_, is_late) in sample_lifts {
+    if not is_late { early.push(all[at]) }
+  }
+
+  in_the_end = reconcile(day, all, 3)
+  for finding in reconcile(day, early, 3) {
+    if finding.verdict is :overage(_) { expect in_the_end.has(finding) }
+  }
+}
+
+test "a flag says why the lift matched no bin" {
+  day = Schedule(bins_of([SampleBin { owner: :ann, x: 0, y: 0, paid: 1 }]))
+  far_lifts = lifts_of([
+    SampleLift { x: 3, y: 3, tag: none },
+    SampleLift { x: 3, y: 3, tag: 0 },
+    SampleLift { x: 0, y: 0, tag: 1 },
+  ])
+  expect reconcile(day, far_lifts, 1).map(finding => finding.verdict)
+    == [:flagged(:untagged), :flagged(:too_far), :flagged(:unknown_tag)]
+}
