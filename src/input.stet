@@ -1,0 +1,68 @@
+// Reads the schedule and the trucks' uploads from CSV.
+import csv
+import ./lifts { Lift, LiftId }
+import ./schedule { Bin, BinId, Coordinate, Customer, Position, Reading, Schedule }
+
+data BinRow is csv.Csv {
+  bin_id: BinId,
+  customer: Customer,
+  tag: Text,
+  x_cm: Coordinate,
+  y_cm: Coordinate,
+  paid_lifts: u32,
+}
+
+data LiftRow is csv.Csv {
+  lift_id: LiftId,
+  time: Moment,
+  x_cm: Coordinate,
+  y_cm: Coordinate,
+  tag: Text,
+}
+
+pub type Repeated = bin_id(BinId) | tag(Text)
+
+pub Repeated is Shown {
+  fn text(self) -> Text {
+    match self {
+      :bin_id(id) => "bin {id} is listed twice"
+      :tag(tag) => "two bins have the tag {tag}"
+    }
+  }
+}
+
+const trimmed = csv.RecordOptions { trim_cells: true }
+
+// Tags are usually hexadecimal, which readers and office software write in either case.
+fn read_tag(cell: Str) -> Text? {
+  if cell.is_empty() { none } else { cell.upper_ascii() }
+}
+
+pub fn parse_schedule(text: Str) -> Schedule {
+  bins = csv.decode<BinRow>(text, ',', trimmed).map(row => Bin {
+    id: row.bin_id,
+    customer: row.customer,
+    tag: read_tag(row.tag),
+    position: Position { x: row.x_cm, y: row.y_cm },
+    paid_lifts: row.paid_lifts,
+  })
+
+  var ids = Set<BinId>(), tags = Set<Text>()
+  for bin in bins {
+    if ids.has(bin.id) { fail Repeated.bin_id(bin.id) }
+    ids.add(bin.id)
+    tag = bin.tag else continue
+    if tags.has(tag) { fail Repeated.tag(tag) }
+    tags.add(tag)
+  }
+
+  Schedule(bins)
+}
+
+pub fn parse_lifts(text: Str) -> List<Lift> {
+  csv.decode<LiftRow>(text, ',', trimmed).map(row => Lift {
+    id: row.lift_id,
+    time: row.time,
+    reading: Reading { position: Position { x: row.x_cm, y: row.y_cm }, tag: read_tag(row.tag) },
+  })
+}

@@ -1,0 +1,60 @@
+const bin_header = "bin_id,customer,tag,x_cm,y_cm,paid_lifts\n"
+const lift_header = "lift_id,time,x_cm,y_cm,tag\n"
+
+fn schedule_problem(text: Str) -> Text {
+  _ = parse_schedule(text) catch e { return "{e}" }
+  ""
+}
+
+fn lifts_problem(text: Str) -> Text {
+  _ = parse_lifts(text) catch e { return "{e}" }
+  ""
+}
+
+test "cells are trimmed, and a tag's case doesn't matter" {
+  expect parse_schedule("{bin_header}7, ann ,e2a1, -5,6,2\r\n").bins == [
+    Bin { id: 7, customer: "ann", tag: "E2A1", position: Position { x: -5, y: 6 }, paid_lifts: 2 },
+  ]
+  read =
+    parse_lifts("{lift_header}a,1970-01-01T01:00:09+01:00,1,2,e2A1\nb,1970-01-01T00:00:00Z,3,4, ")
+  expect read.map(lift => lift.reading.tag) == ["E2A1", none]
+  expect read[0].time == Moment.from_seconds(9)
+    and read[0].reading.position == Position { x: 1, y: 2 }
+}
+
+test "a schedule can't repeat a bin or a tag, but many bins may have no tag" {
+  expect schedule_problem("{bin_header}1,ann,A,0,0,1\n1,bob,B,0,0,1") == "bin 1 is listed twice"
+  expect schedule_problem("{bin_header}1,ann,A,0,0,1\n2,bob,a,0,0,1") == "two bins have the tag A"
+  expect schedule_problem("{bin_header}1,ann,,0,0,1\n2,bob,,0,0,1") == ""
+}
+
+test "a bad cell is refused with its line and column" {
+  for (row, column) in [
+    ("1,,A,0,0,1", "customer"),
+    ("1,ann,A,1000000001,0,1", "x_cm"),
+    ("1,ann,A,0,0,-1", "paid_lifts"),
+    ("1,ann,A,0,0,", "paid_lifts"),
+  ] {
+    problem = schedule_problem("{bin_header}{row}")
+    expect problem.contains("line 2") and problem.contains(column)
+  }
+
+  expect lifts_problem("{lift_header}../a,2027-01-07T06:00:00Z,0,0,").contains("lift_id")
+  expect lifts_problem("{lift_header}a,06:00,0,0,").contains("time")
+}
+
+// Without its tags, a lift could be counted against the neighbour's bin.
+test "a missing tag column is refused" {
+  expect lifts_problem("lift_id,time,x_cm,y_cm\na,2027-01-07T06:00:00Z,0,0").contains("tag")
+}
+
+test "an empty file is refused, but a header alone is a day with no rows" {
+  expect schedule_problem("") != "" and lifts_problem("") != ""
+  expect schedule_problem(bin_header) == "" and lifts_problem(lift_header) == ""
+}
+
+test "damaged input is read or refused, and never panics" (position: u8, new_byte: u8) {
+  var bytes = concat([lift_header, "a,2027-01-07T06:00:00Z,-1000000000,5,\"E2\"\n"])
+  bytes[Int(position) % bytes.size] = new_byte
+  _ = lifts_problem(bytes.utf8_lossy())
+}
