@@ -1,0 +1,44 @@
+// What a run tells the office: a line for each lift, and a summary.
+import csv
+import ./reconcile { Finding }
+
+pub type Status = paid | flagged | overage
+
+pub data Outcome { status: Status, detail: Text = "" }
+pub data Line { finding: Finding, outcome: Outcome }
+
+// The outcome of a lift that billing hasn't touched.
+pub fn unbilled(finding: Finding) -> Outcome {
+  match finding.verdict {
+    :paid(_) => Outcome { status: :paid }
+    :overage(_) => Outcome { status: :overage }
+    :flagged(flag) => Outcome { status: :flagged, detail: flag.reason }
+  }
+}
+
+pub fn to_csv(lines: [Line]) -> Text {
+  var out = csv.Writer.for_people(',', line_ending: :lf)
+  out.write_row(["lift_id", "bin_id", "customer", "status", "detail"])
+  for line in lines {
+    bin = line.finding.verdict.bin()
+    out.write_row([
+      line.finding.lift.id,
+      bin.map(matched => "{matched.id}") else "",
+      bin?.customer else "",
+      line.outcome.status.name,
+      line.outcome.detail,
+    ])
+  }
+
+  out.take_text()
+}
+
+pub fn summary(lines: [Line]) -> Text {
+  var text = lines.size.with_noun("lift", "lifts")
+  for status in Status.all {
+    count = lines.count(line => line.outcome.status == status)
+    if count > 0 { text.add(", {count} {status.name}") }
+  }
+
+  text
+}
