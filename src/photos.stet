@@ -1,0 +1,48 @@
+// The photo server, which keeps the camera frame of each lift.
+import web
+import ./lifts { LiftId }
+
+pub data Photo { media_type: Text, bytes: List<u8> }
+
+pub port Photos {
+  // `unavailable` is an answer without a usable photo, and `silent` is no answer at all.
+  fetch(lift: LiftId) within forever -> found(Photo) | unavailable(Text) | silent(Text)
+}
+
+pub type PhotoServer { api: web.Client }
+
+pub fn PhotoServer.new(api: web.Client) -> PhotoServer {
+  retry = web.Retry { max_attempts: 3, statuses: [429, 500, 502, 503, 504] }
+  PhotoServer { api: web.Client { ..api, timeout: 30s, retry } }
+}
+
+pub PhotoServer is Photos {
+  fn fetch(self, lift: LiftId) -> Photos.fetch {
+    sent = @api.send("/lifts/{lift}/frame", web.Request { max_body: 64 << 20 })
+    if sent is :response(response) { return read_photo(response) }
+    if sent.status() is none { :silent(sent.describe()) } else { :unavailable(sent.describe()) }
+  }
+}
+
+// A sign-in page or half a picture would settle no dispute, so neither counts as a photo.
+fn read_photo(response: web.Response) -> Photos.fetch {
+  claim if result is :found(photo) {
+    response.status == 200
+      and photo.bytes == response.body
+      and not photo.bytes.is_empty()
+      and photo.media_type.starts_with("image/")
+      and not (response.truncated or response.maybe_truncated)
+  }
+
+  if response.status != 200 { return :unavailable("status {response.status}") }
+
+  media_type = (response.header("content-type") else "").cut(';').0.trim().lower_ascii()
+  if not media_type.starts_with("image/") { return :unavailable("the answer isn't an image") }
+  if response.truncated or response.maybe_truncated {
+    return :unavailable("the image came without a length, so it may be cut short")
+  }
+
+  if response.body.is_empty() { return :unavailable("the image is empty") }
+
+  :found(Photo { media_type, bytes: response.body })
+}

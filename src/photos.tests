@@ -1,0 +1,44 @@
+import client
+import fake_net
+import ./scripted { Exchange, Reply, against, response }
+
+with fake_net, Http = client.new_pool(quiet: true)
+
+const jpeg = "content-type: Image/JPEG; q=1\r\n"
+
+fn fetch_from(script: [Reply]) -> Exchange<Photos.fetch> {
+  api = web.Client { site: web.site("http://photos:80") }
+  against(script, () => with Photos = PhotoServer(api) { Photos.fetch("L1") })
+}
+
+test "a photo is fetched, even after a stall, a reset or an error" {
+  trouble: Reply = each(:stall, :reset, :status(500), :status(429))
+  exchange = fetch_from([trouble, response(200, jpeg, "frame")])
+  expect exchange.result == :found(Photo { media_type: "image/jpeg", bytes: "frame".bytes })
+  expect exchange.requests.size == 2
+  expect exchange.requests[1].message.starts_with("GET /lifts/L1/frame ")
+}
+
+test "anything but a whole image is no photo" {
+  for (reply, reason) in [
+    (Reply.status(404), "status 404"),
+    (response(206, jpeg, "fra"), "status 206"),
+    (response(200, "content-type: text/html\r\n", "sign in"), "the answer isn't an image"),
+    (response(200, jpeg, ""), "the image is empty"),
+    (
+      :raw("HTTP/1.1 200 OK\r\n{jpeg}\r\nfra"),
+      "the image came without a length, so it may be cut short",
+    ),
+  ] {
+    expect fetch_from([reply]).result == :unavailable(reason)
+  }
+
+  cut_short = Reply.raw("HTTP/1.1 200 OK\r\n{jpeg}content-length: 5\r\n\r\nfra")
+  expect fetch_from([cut_short]).result is :unavailable(_)
+}
+
+test "a server that stalls or refuses connections is given up on" {
+  stalled = fetch_from([:stall])
+  expect stalled.result is :silent(_) and stalled.requests.size == 3
+  expect fetch_from([]).result is :silent(_)
+}
