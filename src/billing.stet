@@ -1,0 +1,82 @@
+// The billing server, which prices each overage and puts it on the customer's invoice.
+import json { Json }
+import rate_limit
+import web
+import ./lifts { LiftId }
+import ./photos { Photo }
+import ./schedule { BinId, Customer }
+
+pub data Charge { lift_id: LiftId, customer: Customer, bin_id: BinId, time: Moment }
+
+pub port Billing {
+  // After `refused` or `unreachable`, this call has billed nothing. After `unconfirmed`, it may
+  // have.
+  submit(charge: Charge, photo: Photo) within forever
+    -> accepted | refused(Text) | unreachable(Text) | unconfirmed(Text)
+}
+
+pub type RequestsPerSecond = Int where 1 <= it <= 1_000_000
+pub type BillingServer { api: web.Client }
+
+// Every attempt waits its turn under the rate limit, and a 429 pauses the ones that follow it.
+pub fn BillingServer.new(api: web.Client, rate: RequestsPerSecond) -> BillingServer {
+  retry = web.Retry { max_attempts: 3, statuses: [429, 500, 502, 503, 504], time_limit: 5m }
+  max_rate = rate_limit.WindowLimit { n: rate, per: 1s }
+  BillingServer { api: web.Client { ..api, timeout: 30s, retry, max_rate } }
+}
+
+data NewCharge is Json {
+  lift_id: Text,
+  customer: Text,
+  bin_id: BinId,
+  time: Moment,
+  photo_type: Text,
+  photo: List<u8>,
+}
+
+data Receipt is Json { lift_id: Text }
+
+// A proxy or a wrong URL can answer 200 too, so the answer has to name the lift.
+fn confirms(response: web.Response, lift: LiftId) -> Bool {
+  body = response.body.utf8() else return false
+  response.ok() and json.try_decode<Receipt>(body)?.lift_id == lift
+}
+
+pub BillingServer is Billing {
+  fn submit(self, charge: Charge, photo: Photo) -> Billing.submit {
+    body = json.encode(NewCharge {
+      lift_id: charge.lift_id,
+      customer: charge.customer,
+      bin_id: charge.bin_id,
+      time: charge.time,
+      photo_type: photo.media_type,
+      photo: photo.bytes,
+    })
+
+    // The key depends on the lift alone, so it's the same in every attempt of every run.
+    key = "overage-{charge.lift_id}"
+    call = web.Request { method: "POST", headers: [("idempotency-key", key)], body: :json(body) }
+    read_answer(@api.send("/charges", call), charge.lift_id)
+  }
+}
+
+fn read_answer(sent: web.SendResult, lift: LiftId) -> Billing.submit {
+  :response(response) = sent else {
+    return if sent.shows_not_done() {
+      :unreachable(sent.describe())
+    } else {
+      :unconfirmed(sent.describe())
+    }
+  }
+
+  if confirms(response, lift) { return :accepted }
+  if response.ok() { return :unconfirmed("the answer doesn't name the lift") }
+
+  // A 409 says that another request has used this key, and that one may have billed the lift.
+  status = "status {response.status}"
+  if sent.shows_not_done() and response.status != 409 {
+    :refused(status)
+  } else {
+    :unconfirmed(status)
+  }
+}

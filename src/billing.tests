@@ -1,0 +1,72 @@
+import client
+import fake_net
+import ./scripted { Exchange, Reply, against, response }
+
+with fake_net, Http = client.new_pool(quiet: true)
+
+const receipt = response(201, "", `{"lift_id":"L1"}`)
+
+fn submit_sample() -> Billing.submit {
+  charge = Charge { lift_id: "L1", customer: "ann", bin_id: 7, time: Moment.epoch() }
+  Billing.submit(charge, Photo { media_type: "image/jpeg", bytes: "frame".bytes })
+}
+
+fn server(rate: RequestsPerSecond) -> BillingServer {
+  BillingServer(web.Client { site: web.site("http://billing:80") }, rate)
+}
+
+fn submit_to(script: [Reply]) -> Exchange<Billing.submit> {
+  provider = server(10)
+  against(script, () => with Billing = provider { submit_sample() })
+}
+
+test "a charge carries its photo, and has the same key at every attempt" {
+  trouble: Reply = each(:stall, :reset, :status(500), :status(429))
+  exchange = submit_to([trouble, receipt])
+  expect exchange.result == :accepted and exchange.requests.size == 2
+  for request in exchange.requests {
+    expect request.message.starts_with("POST /charges ")
+    expect request.message.contains("\r\nidempotency-key: overage-L1\r\n")
+    expect request.message.ends_with(
+      `{"lift_id":"L1","customer":"ann","bin_id":7,"time":"1970-01-01T00:00:00.000Z",`
+        + `"photo_type":"image/jpeg","photo":"ZnJhbWU="}`
+    )
+  }
+}
+
+test "a charge that certainly wasn't made is refused or unreachable" {
+  expect submit_to([:status(422)]).result == :refused("status 422")
+  expect submit_to([:status(429)]).result == :refused("status 429")
+  expect submit_to([]).result is :unreachable(_)
+}
+
+test "a charge that may have been made is unconfirmed" {
+  scripts: List<List<Reply>> = [
+    [:stall],
+    [:reset],
+    [:status(500)],
+    [:status(409)],
+    [:stall, :status(422)],
+    [response(303, "location: /sign-in\r\n", "")],
+    [response(200, "", "<html>")],
+    [response(201, "", `{"lift_id":"L2"}`)],
+  ]
+  for script in scripts { expect submit_to(script).result is :unconfirmed(_) }
+}
+
+test "requests stay under the rate limit, and retries count too" {
+  provider = server(3)
+  exchange = against([:status(500), receipt, :reset, receipt], () => with Billing = provider {
+    for _ in 0..20 { expect submit_sample() == :accepted }
+  })
+
+  times = exchange.requests.map(request => request.at_ms)
+  expect times.size == 22 and times[21] < 9000
+  for at in 3..times.size { expect times[at] - times[at - 3] >= 1000 }
+}
+
+test "a request to slow down is obeyed" {
+  exchange = submit_to([response(429, "retry-after: 20\r\n", ""), receipt])
+  expect exchange.result == :accepted
+  expect exchange.requests[1].at_ms - exchange.requests[0].at_ms >= 20_000
+}
