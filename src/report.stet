@@ -2,7 +2,18 @@
 import csv
 import ./reconcile { Finding }
 
-pub type Status = paid | flagged | overage
+// A status is open if someone has to run the reconciler again, or look into the charge.
+pub table Status | is_open: Bool {
+  paid           | false
+  flagged        | false
+  overage        | false  // Only a preview leaves a lift here.
+  billed         | false
+  already_billed | false
+  not_billed     | true
+  unconfirmed    | true
+  review         | true
+  ledger_failed  | true
+}
 
 pub data Outcome { status: Status, detail: Text = "" }
 pub data Line { finding: Finding, outcome: Outcome }

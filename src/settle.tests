@@ -1,0 +1,84 @@
+import io
+import system { FakeDisk }
+import ./lifts { Lift, LiftId }
+import ./photos { Photo }
+import ./report { Status }
+import ./schedule { Bin, Customer, Position, Reading }
+
+shared type Camera {}
+
+Camera is Photos {
+  fn fetch(self, lift: LiftId) -> Photos.fetch {
+    :found(Photo { media_type: "image/jpeg", bytes: "frame of {lift}".bytes })
+  }
+}
+
+shared type Accounts { billed: Set<Text> = Set() }
+
+Accounts is Billing {
+  fn submit(edit self, charge: Charge, _photo: Photo) -> Billing.submit {
+    @billed.add(charge.lift_id)
+    :accepted
+  }
+}
+
+with Photos = Camera {}, Billing = Accounts {}, Fs, Disk, FileInfo, FileControl = FakeDisk.new()
+
+fn overage(id: LiftId, customer: Customer = "ann") -> Finding {
+  position = Position { x: 0, y: 0 }
+  Finding {
+    lift: Lift { id, time: Moment.epoch(), reading: Reading { position, tag: none } },
+    verdict: :overage(Bin { id: 7, customer, tag: none, position, paid_lifts: 0 }),
+  }
+}
+
+fn flagged(id: LiftId) -> Finding { Finding { ..overage(id), verdict: :flagged(:untagged) } }
+
+fn run(findings: [Finding]) -> List<Status> {
+  io.make_folders("ledger")
+  settle_all(Ledger.open("ledger"), findings).map(line => line.outcome.status)
+}
+
+test "each charge comes after its own lift's photo, and carries it" {
+  Photos.fetch.answer_next(each(:unavailable("status 404"), :silent("timed out"), :canceled))
+  findings = [overage("a"), flagged("b"), overage("c"), overage("d")]
+  expect run(findings) == [:not_billed, :flagged, :billed, :billed]
+  expect run(findings) == [:billed, :flagged, :already_billed, :already_billed]
+
+  expect Billing.submit.calls.map(call => call.args.charge.lift_id) == ["c", "d", "a"]
+  expect before Billing.submit(charge, photo) {
+    Photos.fetch(lift: charge.lift_id) returned :found(photo)
+  }
+}
+
+test "a refused charge can go to the right customer once the schedule is corrected" {
+  Billing.submit.answer_next(each(:refused("status 422"), :unreachable("refused")))
+  expect run([overage("a", "anne")]) == [:not_billed]
+  expect run([overage("a", "ann")]) == [:billed]
+}
+
+test "a charge stays unconfirmed until the billing server accepts it" {
+  Billing.submit.answer_next(each(:unconfirmed("timed out"), :canceled))
+  expect run([overage("a")]) == [:unconfirmed]
+
+  Billing.submit.answer_next(:refused("status 401"))
+  expect run([overage("a")]) == [:unconfirmed]
+
+  Photos.fetch.answer_next(:unavailable("status 404"))
+  expect run([overage("a")]) == [:unconfirmed]
+  expect run([overage("a")]) == [:billed]
+}
+
+test "a lift that was sent isn't billed again when its verdict changes" {
+  Billing.submit.answer_next(each(:accepted, :unconfirmed("timed out")))
+  _ = run([overage("a", "ann")])
+  expect run([each(overage("a", "bob"), flagged("a"))]) == [:review]
+  expect Billing.submit.calls.size == 1
+}
+
+test "a damaged ledger entry holds up only its own lift" {
+  expect run([overage("a")]) == [:billed]
+  io.save("ledger/a.json", "")
+  expect run([overage("a"), overage("b")]) == [:ledger_failed, :billed]
+  expect Billing.submit.calls.size == 2
+}
