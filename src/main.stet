@@ -1,14 +1,22 @@
 // binlift preview SCHEDULE LIFTS...
+// binlift bill SCHEDULE LIFTS... --ledger FOLDER
 //
-// Matches the trucks' lifts against the day's schedule, and finds the overages.
+// Matches the trucks' lifts against the day's schedule, and bills the overages. PHOTO_URL and
+// BILLING_URL say where the two servers are, and PHOTO_TOKEN and BILLING_TOKEN are their tokens.
 import cli
+import client
 import io
 import system
+import web
+import ./billing { Billing, BillingServer, RequestsPerSecond }
 import ./input
+import ./ledger { Ledger }
 import ./lifts { Lift }
+import ./photos { PhotoServer, Photos }
 import ./reconcile { Finding }
 import ./report { Line }
 import ./schedule { Tolerance }
+import ./settle
 
 // Matches lifts against the day's scheduled bins, and bills the overages.
 data Options {
@@ -17,11 +25,18 @@ data Options {
 }
 
 type Command =
-  | preview(schedule: cli.File, lifts: Uploads)  // show the overages, and bill nothing
+  | preview(schedule: cli.File, lifts: Uploads)            // show the overages, and bill nothing
+  | bill(schedule: cli.File, lifts: Uploads, BillOptions)  // bill the overages
+
+data BillOptions {
+  ledger: cli.File,              // the folder that records what has been billed
+  rate: RequestsPerSecond = 10,  // the most requests a second to send to the billing server
+}
 
 type Uploads = List<cli.File> where it.size > 0
 
 Options is cli.Cli { tolerance as "--tolerance CM", command as "COMMAND" }
+BillOptions is cli.Cli { ledger as "--ledger FOLDER", rate as "--rate N" }
 
 // A problem that stops the run before it has sent anything.
 data CannotStart { message: Text }
@@ -51,12 +66,33 @@ fn read_findings(schedule_file: cli.File, uploads: Uploads, tolerance: Tolerance
   reconcile.reconcile(day, ordered, tolerance)
 }
 
+fn connect(rate: RequestsPerSecond) -> (PhotoServer, BillingServer) {
+  photo_api = web.from_env(url: "PHOTO_URL", bearer: "PHOTO_TOKEN")
+  billing_api = web.from_env(url: "BILLING_URL", bearer: "BILLING_TOKEN")
+  (PhotoServer(photo_api), BillingServer(billing_api, rate))
+}
+
+fn bill(findings: [Finding], options: BillOptions) -> List<Line> {
+  (photo_server, billing_server) = connect(options.rate) catch e {
+    fail CannotStart { message: "{e}" }
+  }
+
+  book = Ledger.open(options.ledger.path()) catch e { fail CannotStart { message: e.message } }
+
+  // The pool is quiet because the report already says what went wrong with each call.
+  with Http = client.new_pool(quiet: true) {
+    with Photos = photo_server, Billing = billing_server { settle.settle_all(book, findings) }
+  }
+}
+
 fn run(options: Options) -> List<Line> {
   match options.command {
     :preview(schedule_file, uploads) => {
       findings = read_findings(schedule_file, uploads, options.tolerance)
       findings.map(finding => Line { finding, outcome: report.unbilled(finding) })
     }
+    :bill(schedule_file, uploads, bill_options) =>
+      bill(read_findings(schedule_file, uploads, options.tolerance), bill_options)
   }
 }
 
@@ -71,5 +107,6 @@ fn main() -> u8 {
     return finish(3, "the report is incomplete: {e.unquoted()}")
   }
 
-  finish(0, report.summary(lines))
+  is_open = lines.any(line => line.outcome.status.is_open)
+  finish(if is_open { 1 } else { 0 }, report.summary(lines))
 }

@@ -1,5 +1,10 @@
 // These tests run the real main on a simulated machine, with the files of README.md's example.
-import server/scenarios { CommandResult, run_command, write_file }
+import codec
+import tasks
+import server/scenarios {
+  CommandResult, FakeResponse, PeerRequest, Peers, checkpoint, peer_address, run_command, set_peer,
+  wait, write_file,
+}
 
 with scenarios
 
@@ -7,9 +12,66 @@ const example_schedule: [u8] = embed "../example/schedule.csv"
 const example_lifts: [u8] = embed "../example/lifts.csv"
 const lift_header = "lift_id,time,x_cm,y_cm,tag\n"
 
+const bill_command = "bill schedule.csv lifts.csv --ledger ledger"
+
+// Both servers on a good day. `charges` has the lift and the customer of each charge that was made.
+shared type Servers {
+  photographed: Set<Text> = Set(),
+  keys: Set<Text> = Set(),
+  charges: List<(Text, Text)> = [],
+}
+
+Servers is Peers {
+  fn respond(edit self, request: PeerRequest) -> FakeResponse {
+    expect request.header("authorization") == "Bearer {request.peer}-token"
+    match (request.peer, request.route) {
+      ("photos", ["GET", "lifts", lift, "frame"]) => {
+        @photographed.add(lift)
+        FakeResponse { headers: [("content-type", "image/jpeg")], body: "frame of {lift}" }
+      }
+      ("billing", ["POST", "charges"]) => @charge(request)
+      else => FakeResponse { status: 404 }
+    }
+  }
+}
+
+fn Servers.charge(edit self, request: PeerRequest) -> FakeResponse {
+  lift = request.text_at("lift_id")
+  expect @photographed.has(lift) and request.text_at("photo") == codec.base64("frame of {lift}")
+
+  key = request.header("idempotency-key") else return FakeResponse { status: 400 }
+  if not @keys.has(key) {
+    expect not @has_billed(lift)  // No lift is ever billed twice.
+    @keys.add(key)
+    @charges.push((lift, request.text_at("customer")))
+  }
+
+  FakeResponse { status: 201, body: receipt(lift) }
+}
+
+fn Servers.has_billed(self, lift: Str) -> Bool { @charges.any(((billed, _)) => billed == lift) }
+fn receipt(lift: Str) -> Text { "\{\"lift_id\":\"{lift}\"\}" }
+
+with Peers = Servers {}
+
 fn with_tool(scene: fn()) {
-  files: [(Str, [u8])] = [("schedule.csv", example_schedule), ("lifts.csv", example_lifts)]
-  scenarios.run(main, autostart: false, files: files, scene)
+  variables: [Str] = [
+    "PHOTO_URL={peer_address("photos")}",
+    "PHOTO_TOKEN=photos-token",
+    "BILLING_URL={peer_address("billing")}",
+    "BILLING_TOKEN=billing-token",
+  ]
+  files: [(Str, [u8])] = [
+    ("schedule.csv", example_schedule),
+    ("lifts.csv", example_lifts),
+    ("ledger/.keep", ""),
+  ]
+  scenarios.run(main, autostart: false, settings: variables, files: files, scene)
+}
+
+fn expect_a_retry_to_finish() {
+  expect run_command(bill_command).exit_code == 0
+  expect Peers.charges.sorted() == [("T7-103", "bakery"), ("T7-105", "garage")]
 }
 
 test "a preview gives every lift's verdict" {
@@ -59,5 +121,81 @@ test "bad input is refused with the reason, and no report" {
       expect run_command("preview {files}")
         == CommandResult { exit_code: 2, stderr: "binlift: {message}\n" }
     }
+  })
+}
+
+test "the overages are billed, and a second run sends nothing" {
+  with_tool(() => {
+    first = run_command(bill_command)
+    expect first.exit_code == 0 and first.stdout.contains("\nT7-103,1,bakery,billed,\n")
+    expect first.stderr == "binlift: 5 lifts, 2 paid, 1 flagged, 2 billed\n"
+
+    since = checkpoint()
+    expect run_command(bill_command).stderr
+      == "binlift: 5 lifts, 2 paid, 1 flagged, 2 already_billed\n"
+    expect since.outgoing_calls("POST").is_empty() and since.outgoing_calls("GET").is_empty()
+    expect_a_retry_to_finish()
+  })
+}
+
+test "nothing is billed while the photo server is failing" {
+  with_tool(() => {
+    set_peer("photos", each(:status(404), :status(500), :stall, :drop, :down))
+    run = run_command(bill_command)
+    expect run.exit_code == 1 and run.stdout.contains("\nT7-103,1,bakery,not_billed,")
+    expect Peers.charges.is_empty()
+
+    set_peer("photos", :ok)
+    expect_a_retry_to_finish()
+  })
+}
+
+test "a charge whose answer never came is unconfirmed, and isn't made again" {
+  with_tool(() => {
+    set_peer("billing", each(:slow(40s), :late(10s)))
+    run = run_command(bill_command)
+    expect run.exit_code == 1 and run.stderr.ends_with("2 unconfirmed\n")
+
+    wait(1m)
+    expect Peers.charges.size == 2
+    set_peer("billing", :ok)
+    expect_a_retry_to_finish()
+  })
+}
+
+test "a charge that the corrected schedule doesn't support is reported" {
+  with_tool(() => {
+    expect_a_retry_to_finish()
+    write_file("schedule.csv", example_schedule.replace("2000,0", "2000,1"))
+    run = run_command(bill_command)
+    expect run.exit_code == 1
+      and run.stdout.ends_with(
+        "T7-105,3,garage,review,was billed to garage for bin 3 at 2027-01-07T06:30:00.000Z\n"
+      )
+  })
+}
+
+test "a run with no ledger or no token doesn't start" {
+  with_tool(() => {
+    expect run_command("bill schedule.csv lifts.csv --ledger ledgre").exit_code == 2
+    run = run_command("BILLING_TOKEN= {bill_command}")
+    expect run.exit_code == 2 and run.stderr.contains("BILLING_TOKEN")
+    expect Peers.photographed.is_empty()
+  })
+}
+
+test "whatever fails, a retry leaves each overage billed once" {
+  with_tool(() => {
+    _ = simulate(() => run_command(bill_command))
+    expect_a_retry_to_finish()
+  })
+}
+
+test "two runs at once bill each overage once" {
+  with_tool(() => {
+    set_peer("billing", :flaky(30))
+    _ = simulate(only: [], () => tasks.map_index(2, _ => run_command(bill_command)))
+    set_peer("billing", :ok)
+    expect_a_retry_to_finish()
   })
 }
