@@ -13,6 +13,9 @@ pub port Billing {
   // have.
   submit(charge: Charge, photo: Photo) within forever
     -> accepted | refused(Text) | unreachable(Text) | unconfirmed(Text)
+
+  // Asks whether the lift has been billed. A charge that is still on its way counts as `absent`.
+  look_up(lift: LiftId) within forever -> present | absent | unknown(Text)
 }
 
 pub type RequestsPerSecond = Int where 1 <= it <= 1_000_000
@@ -36,6 +39,8 @@ data NewCharge is Json {
 
 data Receipt is Json { lift_id: Text }
 
+const not_named = "the answer doesn't name the lift"
+
 // A proxy or a wrong URL can answer 200 too, so the answer has to name the lift.
 fn confirms(response: web.Response, lift: LiftId) -> Bool {
   body = response.body.utf8() else return false
@@ -58,6 +63,14 @@ pub BillingServer is Billing {
     call = web.Request { method: "POST", headers: [("idempotency-key", key)], body: :json(body) }
     read_answer(@api.send("/charges", call), charge.lift_id)
   }
+
+  fn look_up(self, lift: LiftId) -> Billing.look_up {
+    sent = @api.send("/charges/{lift}", web.Request {})
+    :response(response) = sent else return :unknown(sent.describe())
+    if confirms(response, lift) { return :present }
+    if response.status == 404 { return :absent }
+    :unknown(if response.ok() { not_named } else { "status {response.status}" })
+  }
 }
 
 fn read_answer(sent: web.SendResult, lift: LiftId) -> Billing.submit {
@@ -70,7 +83,7 @@ fn read_answer(sent: web.SendResult, lift: LiftId) -> Billing.submit {
   }
 
   if confirms(response, lift) { return :accepted }
-  if response.ok() { return :unconfirmed("the answer doesn't name the lift") }
+  if response.ok() { return :unconfirmed(not_named) }
 
   // A 409 says that another request has used this key, and that one may have billed the lift.
   status = "status {response.status}"

@@ -54,6 +54,21 @@ test "a charge that may have been made is unconfirmed" {
   for script in scripts { expect submit_to(script).result is :unconfirmed(_) }
 }
 
+test "only a receipt or a 404 answers a look-up" {
+  cases: List<(Reply, Billing.look_up)> = [
+    (response(200, "", `{"lift_id":"L1"}`), :present),
+    (:status(404), :absent),
+    (:status(500), :unknown("status 500")),
+    (response(200, "", "<html>"), :unknown("the answer doesn't name the lift")),
+  ]
+  for (reply, expected) in cases {
+    provider = server(10)
+    exchange = against([reply], () => with Billing = provider { Billing.look_up("L1") })
+    expect exchange.result == expected
+    expect exchange.requests[0].message.starts_with("GET /charges/L1 ")
+  }
+}
+
 test "requests stay under the rate limit, and retries count too" {
   provider = server(3)
   exchange = against([:status(500), receipt, :reset, receipt], () => with Billing = provider {

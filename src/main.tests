@@ -17,7 +17,7 @@ const bill_command = "bill schedule.csv lifts.csv --ledger ledger"
 // Both servers on a good day. `charges` has the lift and the customer of each charge that was made.
 shared type Servers {
   photographed: Set<Text> = Set(),
-  keys: Set<Text> = Set(),
+  keys: Map<Text, Moment> = Map(),  // Each key is forgotten an hour after its first use.
   charges: List<(Text, Text)> = [],
 }
 
@@ -30,6 +30,9 @@ Servers is Peers {
         FakeResponse { headers: [("content-type", "image/jpeg")], body: "frame of {lift}" }
       }
       ("billing", ["POST", "charges"]) => @charge(request)
+      ("billing", ["GET", "charges", lift]) if @has_billed(lift) => FakeResponse {
+        body: receipt(lift),
+      }
       else => FakeResponse { status: 404 }
     }
   }
@@ -40,9 +43,10 @@ fn Servers.charge(edit self, request: PeerRequest) -> FakeResponse {
   expect @photographed.has(lift) and request.text_at("photo") == codec.base64("frame of {lift}")
 
   key = request.header("idempotency-key") else return FakeResponse { status: 400 }
+  @keys.retain((_, first_used) => request.at - first_used < 1h)
   if not @keys.has(key) {
     expect not @has_billed(lift)  // No lift is ever billed twice.
-    @keys.add(key)
+    @keys[key] = request.at
     @charges.push((lift, request.text_at("customer")))
   }
 
@@ -156,10 +160,22 @@ test "a charge whose answer never came is unconfirmed, and isn't made again" {
     run = run_command(bill_command)
     expect run.exit_code == 1 and run.stderr.ends_with("2 unconfirmed\n")
 
-    wait(1m)
+    wait(each(1m, 48h))
     expect Peers.charges.size == 2
     set_peer("billing", :ok)
     expect_a_retry_to_finish()
+  })
+}
+
+test "a retry that overtakes a late charge doesn't repeat it" {
+  with_tool(() => {
+    set_peer("billing", :late(20s))
+    expect run_command(bill_command).exit_code == 1 and Peers.charges.is_empty()
+
+    set_peer("billing", :ok)
+    expect_a_retry_to_finish()
+    wait(1m)
+    expect Peers.charges.size == 2
   })
 }
 
@@ -187,6 +203,7 @@ test "a run with no ledger or no token doesn't start" {
 test "whatever fails, a retry leaves each overage billed once" {
   with_tool(() => {
     _ = simulate(() => run_command(bill_command))
+    wait(each(0s, 48h))
     expect_a_retry_to_finish()
   })
 }

@@ -41,7 +41,25 @@ fn settle(book: Ledger, finding: Finding) -> Outcome {
 
   match entry.state {
     :billed => Outcome { status: :already_billed }
-    :sent => bill(book, entry.charge, was_sent: true)
+    :sent => resume(book, entry.charge)
+  }
+}
+
+// An earlier run never learned what became of this charge. The key alone can't make it safe to send
+// again, since the server may have forgotten an old key. The look-up alone can't either, since a
+// recent charge may still be on its way. Together they cover both.
+fn resume(book: Ledger, charge: Charge) -> Outcome {
+  match Billing.look_up(charge.lift_id) {
+    :present => {
+      book.record(charge, :billed)
+      Outcome { status: :already_billed }
+    }
+    :absent => bill(book, charge, was_sent: true)
+    :unknown(why) => Outcome { status: :unconfirmed, detail: "billing: {why}" }
+    :timed_out | :canceled | :malformed => Outcome {
+      status: :unconfirmed,
+      detail: "billing: interrupted",
+    }
   }
 }
 

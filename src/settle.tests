@@ -20,6 +20,10 @@ Accounts is Billing {
     @billed.add(charge.lift_id)
     :accepted
   }
+
+  fn look_up(self, lift: LiftId) -> Billing.look_up {
+    if @billed.has(lift) { :present } else { :absent }
+  }
 }
 
 with Photos = Camera {}, Billing = Accounts {}, Fs, Disk, FileInfo, FileControl = FakeDisk.new()
@@ -67,6 +71,18 @@ test "a charge stays unconfirmed until the billing server accepts it" {
   Photos.fetch.answer_next(:unavailable("status 404"))
   expect run([overage("a")]) == [:unconfirmed]
   expect run([overage("a")]) == [:billed]
+}
+
+test "an unconfirmed charge isn't sent again unless the server says that it doesn't have it" {
+  Billing.submit.answer_next(:unconfirmed("timed out"))
+  expect run([overage("a")]) == [:unconfirmed]
+
+  Billing.look_up.answer_next(each(:unknown("status 500"), :canceled))
+  expect run([overage("a")]) == [:unconfirmed]
+
+  Billing.look_up.answer_next(:present)
+  for _ in 0..2 { expect run([overage("a")]) == [:already_billed] }
+  expect Billing.submit.calls.size == 1 and Billing.look_up.calls.size == 2
 }
 
 test "a lift that was sent isn't billed again when its verdict changes" {
