@@ -29,14 +29,18 @@ type Command =
   | bill(schedule: cli.File, lifts: Uploads, BillOptions)  // bill the overages
 
 data BillOptions {
-  ledger: cli.File,              // the folder that records what has been billed
-  rate: RequestsPerSecond = 10,  // the most requests a second to send to the billing server
+  ledger: cli.File,               // the folder that records what has been billed
+  rate: RequestsPerSecond = 10,   // the most requests a second to send to the billing server
+  patience: settle.Patience = 5,  // stop calling once a server has failed for N overages in a row
 }
 
 type Uploads = List<cli.File> where it.size > 0
 
 Options is cli.Cli { tolerance as "--tolerance CM", command as "COMMAND" }
-BillOptions is cli.Cli { ledger as "--ledger FOLDER", rate as "--rate N" }
+
+BillOptions is cli.Cli {
+  ledger as "--ledger FOLDER", rate as "--rate N", patience as "--patience N"
+}
 
 // A problem that stops the run before it has sent anything.
 data CannotStart { message: Text }
@@ -81,7 +85,9 @@ fn bill(findings: [Finding], options: BillOptions) -> List<Line> {
 
   // The pool is quiet because the report already says what went wrong with each call.
   with Http = client.new_pool(quiet: true) {
-    with Photos = photo_server, Billing = billing_server { settle.settle_all(book, findings) }
+    with Photos = photo_server, Billing = billing_server {
+      settle.settle_all(book, findings, options.patience)
+    }
   }
 }
 

@@ -15,7 +15,9 @@ pub table Status | is_open: Bool {
   ledger_failed  | true
 }
 
-pub data Outcome { status: Status, detail: Text = "" }
+// `is_outage` says that the trouble seems to be with a server, and not with this one lift.
+pub data Outcome { status: Status, detail: Text = "", is_outage: Bool = false }
+
 pub data Line { finding: Finding, outcome: Outcome }
 
 // The outcome of a lift that billing hasn't touched.

@@ -5,19 +5,27 @@ import ./photos { Photos }
 import ./reconcile { Finding }
 import ./report { Line, Outcome }
 
-// One lift's trouble doesn't hold up the others, and a later run takes up whatever is left.
-pub fn settle_all(book: Ledger, findings: [Finding]) -> List<Line> {
-  var lines = List<Line>()
+pub type Patience = Int where it >= 1
+
+// One lift's trouble doesn't hold up the others, and a later run takes up whatever is left. But a
+// stalled server costs minutes for each overage, so the calls stop once `patience` of them have met
+// an outage with none billed in between.
+pub fn settle_all(book: Ledger, findings: [Finding], patience: Patience) -> List<Line> {
+  var lines = List<Line>(), outages = 0
   for finding in findings {
-    outcome = settle(book, finding) catch e {
+    outcome = settle(book, finding, has_given_up: outages >= patience) catch e {
       Outcome { status: :ledger_failed, detail: e.message }
     }
 
+    if outcome.is_outage { outages += 1 }
+    if outcome.status is :billed { outages = 0 }
     lines.push(Line { finding, outcome })
   }
 
   lines
 }
+
+const not_tried = "not tried, because a server keeps failing"
 
 fn charge_for(finding: Finding) -> Charge? {
   :overage(bin) = finding.verdict else return none
@@ -29,11 +37,15 @@ fn charge_for(finding: Finding) -> Charge? {
   }
 }
 
-fn settle(book: Ledger, finding: Finding) -> Outcome {
+fn settle(book: Ledger, finding: Finding, has_given_up: Bool) -> Outcome {
   due = charge_for(finding)
   entry = book.entry(finding.lift.id) else {
     charge = due else return report.unbilled(finding)
-    return bill(book, charge, was_sent: false)
+    return if has_given_up {
+      left_over(false, not_tried)
+    } else {
+      bill(book, charge, was_sent: false)
+    }
   }
 
   // The schedule or the uploads have changed since this lift was sent. It's not billed again.
@@ -41,6 +53,7 @@ fn settle(book: Ledger, finding: Finding) -> Outcome {
 
   match entry.state {
     :billed => Outcome { status: :already_billed }
+    :sent if has_given_up => left_over(true, not_tried)
     :sent => resume(book, entry.charge)
   }
 }
@@ -55,11 +68,8 @@ fn resume(book: Ledger, charge: Charge) -> Outcome {
       Outcome { status: :already_billed }
     }
     :absent => bill(book, charge, was_sent: true)
-    :unknown(why) => Outcome { status: :unconfirmed, detail: "billing: {why}" }
-    :timed_out | :canceled | :malformed => Outcome {
-      status: :unconfirmed,
-      detail: "billing: interrupted",
-    }
+    :unknown(why) => outage(true, "billing: {why}")
+    :timed_out | :canceled | :malformed => outage(true, "billing: interrupted")
   }
 }
 
@@ -77,30 +87,34 @@ fn describe(entry: Entry) -> Text {
 fn bill(book: Ledger, charge: Charge, was_sent: Bool) -> Outcome {
   photo = match Photos.fetch(charge.lift_id) {
     :found(frame) => frame
-    :unavailable(why) | :silent(why) => return left_over(was_sent, "no photo: {why}")
-    :timed_out | :canceled | :malformed => return left_over(was_sent, "no photo: interrupted")
+    :unavailable(why) => return left_over(was_sent, "no photo: {why}")
+    :silent(why) => return outage(was_sent, "no photo: {why}")
+    :timed_out | :canceled | :malformed => return outage(was_sent, "no photo: interrupted")
   }
 
   book.record(charge, :sent)
-  match Billing.submit(charge, photo) {
+  answer = Billing.submit(charge, photo)
+
+  // With its mark gone, the lift can be billed afresh once the schedule has been corrected.
+  if answer is :refused(_) | :unreachable(_) and not was_sent { book.forget(charge.lift_id) }
+
+  match answer {
     :accepted => {
       book.record(charge, :billed)
       Outcome { status: :billed }
     }
-    :refused(why) | :unreachable(why) => {
-      // With its mark gone, the lift can be billed afresh once the schedule has been corrected.
-      if not was_sent { book.forget(charge.lift_id) }
-      left_over(was_sent, "billing: {why}")
-    }
-    :unconfirmed(why) => Outcome { status: :unconfirmed, detail: "billing: {why}" }
-    :timed_out | :canceled | :malformed => Outcome {
-      status: :unconfirmed,
-      detail: "billing: interrupted",
-    }
+    :refused(why) => left_over(was_sent, "billing: {why}")
+    :unreachable(why) => outage(was_sent, "billing: {why}")
+    :unconfirmed(why) => outage(true, "billing: {why}")
+    :timed_out | :canceled | :malformed => outage(true, "billing: interrupted")
   }
 }
 
-// The outcome of a charge that this run didn't make.
-fn left_over(was_sent: Bool, detail: Str) -> Outcome {
-  Outcome { status: if was_sent { :unconfirmed } else { :not_billed }, detail }
+// The outcome of an overage that this run leaves for a later one.
+fn left_over(may_be_billed: Bool, detail: Str) -> Outcome {
+  Outcome { status: if may_be_billed { :unconfirmed } else { :not_billed }, detail }
+}
+
+fn outage(may_be_billed: Bool, detail: Str) -> Outcome {
+  Outcome { ..left_over(may_be_billed, detail), is_outage: true }
 }

@@ -38,9 +38,9 @@ fn overage(id: LiftId, customer: Customer = "ann") -> Finding {
 
 fn flagged(id: LiftId) -> Finding { Finding { ..overage(id), verdict: :flagged(:untagged) } }
 
-fn run(findings: [Finding]) -> List<Status> {
+fn run(findings: [Finding], patience: Patience = 5) -> List<Status> {
   io.make_folders("ledger")
-  settle_all(Ledger.open("ledger"), findings).map(line => line.outcome.status)
+  settle_all(Ledger.open("ledger"), findings, patience).map(line => line.outcome.status)
 }
 
 test "each charge comes after its own lift's photo, and carries it" {
@@ -90,6 +90,30 @@ test "a lift that was sent isn't billed again when its verdict changes" {
   _ = run([overage("a", "ann")])
   expect run([each(overage("a", "bob"), flagged("a"))]) == [:review]
   expect Billing.submit.calls.size == 1
+}
+
+test "the calls stop after outages in a row, but the report is still true" {
+  Billing.submit.answer_next(:unconfirmed("timed out"))
+  expect run([overage("y"), overage("z")]) == [:unconfirmed, :billed]
+
+  Photos.fetch.answer_next(:silent("timed out"))
+  Billing.submit.answer_next(:unreachable("refused"))
+  findings = [overage("a"), flagged("b"), overage("c"), overage("d"), overage("y"), overage("z")]
+  expect run(findings, patience: 2)
+    == [:not_billed, :flagged, :not_billed, :not_billed, :unconfirmed, :already_billed]
+  expect Photos.fetch(lift: "d") never called and Billing.look_up never called
+}
+
+test "missing photos, and outages that pass, don't stop the run" {
+  for _ in 0..2 { Photos.fetch.answer_next(:unavailable("status 404")) }
+  for _ in 0..2 {
+    Billing.submit.answer_next(:unconfirmed("timed out"))
+    Billing.submit.answer_next(:accepted)
+  }
+
+  ids: List<LiftId> = ["a", "b", "c", "d", "e", "f", "g"]
+  expect run(ids.map(id => overage(id)), patience: 2)
+    == [:not_billed, :not_billed, :unconfirmed, :billed, :unconfirmed, :billed, :billed]
 }
 
 test "a damaged ledger entry holds up only its own lift" {
