@@ -5,3 +5,4 @@ limits src/main.stet
   may read args
   may edit $--ledger
   may connect to $BILLING_URL with BILLING_TOKEN, $PHOTO_URL with PHOTO_TOKEN
+  only src/billing, src/photos, src/main may use network

@@ -18,6 +18,9 @@ import ./report { Line }
 import ./schedule { Tolerance }
 import ./settle
 
+// Every charge goes through `settle_all`, so its claims cover the whole program.
+claim never uses Billing except [settle.settle_all]
+
 // Matches lifts against the day's scheduled bins, and bills the overages.
 data Options {
   tolerance: Tolerance = 500,  // how far from a bin a lift may be, in centimetres

@@ -11,6 +11,44 @@ pub type Patience = Int where it >= 1
 // stalled server costs minutes for each overage, so the calls stop once `patience` of them have met
 // an outage with none billed in between.
 pub fn settle_all(book: Ledger, findings: [Finding], patience: Patience) -> List<Line> {
+  claim result.map(line => line.finding) == findings
+
+  // No charge leaves until its own lift's photo has been fetched, and it carries that photo.
+  claim before Billing.submit(charge, photo) {
+    Photos.fetch(lift: charge.lift_id) returned :found(photo)
+  }
+
+  // No charge leaves until the ledger has it, so a run that is cut off can't lose track of one.
+  claim before Billing.submit(charge, _) { last Ledger.record(_, charge, :sent) returned _ }
+
+  // A charge leaves only if the ledger had no entry for its lift, or had this same charge as
+  // unconfirmed and the billing server has said that it doesn't have it.
+  claim before Billing.submit(charge, _) {
+    last Ledger.entry(_, lift) returned found and lift == charge.lift_id and match found {
+      none => true
+      some(entry) => entry.state is :sent
+        and entry.charge == charge
+        and last Billing.look_up(asked) returned :absent
+        and asked == charge.lift_id
+    }
+  }
+
+  // Only an overage is charged for, and only to the customer whose bin it matched.
+  claim before Billing.submit(charge, _) {
+    any finding in findings {
+      finding.verdict is :overage(bin)
+        and charge.lift_id == finding.lift.id
+        and charge.customer == bin.customer
+    }
+  }
+
+  // An overage is either billed, or reported as open.
+  claim every line in result {
+    if line.finding.verdict is :overage(_) {
+      line.outcome.status.is_open or line.outcome.status is :billed | :already_billed
+    }
+  }
+
   var lines = List<Line>(), outages = 0
   for finding in findings {
     outcome = settle(book, finding, has_given_up: outages >= patience) catch e {
@@ -38,6 +76,24 @@ fn charge_for(finding: Finding) -> Charge? {
 }
 
 fn settle(book: Ledger, finding: Finding, has_given_up: Bool) -> Outcome {
+  claim if succeeds and finding.verdict is :overage(_) {
+    result.status.is_open or result.status is :billed | :already_billed
+  }
+
+  claim Billing.submit.calls.size <= 1
+  claim if succeeds and result.status is :billed {
+    Billing.submit returned :accepted
+      and last Ledger.record(_, _, state) returned _
+      and state is :billed
+  }
+
+  // A ledger entry is removed only if this call made it, and its charge certainly wasn't billed.
+  claim before Ledger.forget(_, lift) {
+    lift == finding.lift.id
+      and Ledger.entry(_, lift) returned none
+      and Billing.submit returned :refused(_) | :unreachable(_)
+  }
+
   due = charge_for(finding)
   entry = book.entry(finding.lift.id) else {
     charge = due else return report.unbilled(finding)
