@@ -1,0 +1,96 @@
+#!/usr/bin/env python3
+"""Bills a large day with the built program and real sockets, and kills it partway through."""
+import base64
+import collections
+import csv
+import io
+import json
+import os
+import subprocess
+import threading
+from http.server import BaseHTTPRequestHandler, ThreadingHTTPServer
+
+BINS = 100_000
+OVERAGES = [f"again-{n}" for n in range(0, BINS, 1000)]
+KILL_AT = 40
+
+charges = collections.Counter()
+lost_its_answer = threading.Event()
+
+
+def frame(lift):
+    # One frame has the largest size that the program accepts.
+    return lift.encode().ljust(64 << 20 if lift == OVERAGES[0] else 50_000, b"\xff")
+
+
+class Servers(BaseHTTPRequestHandler):
+    """Both servers. This billing server ignores keys, so any repeated charge shows."""
+
+    protocol_version = "HTTP/1.1"
+    disable_nagle_algorithm = True
+
+    def reply(self, status, media_type, body):
+        self.send_response(status)
+        self.send_header("content-type", media_type)
+        self.send_header("content-length", str(len(body)))
+        self.end_headers()
+        self.wfile.write(body)
+
+    def receipt(self, status, lift):
+        self.reply(status, "application/json", json.dumps({"lift_id": lift}).encode())
+
+    def do_GET(self):
+        kind, lift = self.path.split("/")[1:3]
+        if kind == "lifts":
+            self.reply(200, "image/jpeg", frame(lift))
+        else:
+            self.receipt(200 if lift in charges else 404, lift)
+
+    def do_POST(self):
+        charge = json.loads(self.rfile.read(int(self.headers["content-length"])))
+        lift = charge["lift_id"]
+        if base64.b64decode(charge["photo"]) != frame(lift):
+            return self.receipt(422, lift)
+
+        charges[lift] += 1
+        if charges.total() == KILL_AT:
+            lost_its_answer.set()
+        else:
+            self.receipt(201, lift)
+
+    def log_message(self, *_):
+        pass
+
+
+def write_day():
+    """Each bin is lifted once, half of them with no tag read, and some are lifted again."""
+    with open("schedule.csv", "w") as schedule, open("lifts.csv", "w") as lifts:
+        print("bin_id,customer,tag,x_cm,y_cm,paid_lifts", file=schedule)
+        print("lift_id,time,x_cm,y_cm,tag", file=lifts)
+        for n in range(BINS):
+            x, y = n % 300 * 800, n // 300 * 800
+            print(f"{n},customer-{n},E{n:X},{x},{y},1", file=schedule)
+            tag = f"E{n:X}" if n % 2 else ""
+            print(f"first-{n},2027-01-07T06:00:00Z,{x + 350},{y},{tag}", file=lifts)
+            if n % 1000 == 0:
+                print(f"again-{n},2027-01-07T09:00:00Z,{x},{y - 350},", file=lifts)
+
+
+write_day()
+os.mkdir("ledger")
+server = ThreadingHTTPServer(("127.0.0.1", 0), Servers)
+threading.Thread(target=server.serve_forever, daemon=True).start()
+url = f"http://127.0.0.1:{server.server_port}"
+env = dict(os.environ, PHOTO_URL=url, PHOTO_TOKEN="p", BILLING_URL=url, BILLING_TOKEN="b")
+command = [env["PROGRAM"], *"bill schedule.csv lifts.csv --ledger ledger --rate 100".split()]
+
+with subprocess.Popen(command, env=env, stdout=subprocess.DEVNULL) as first:
+    got_that_far = lost_its_answer.wait(120)
+    first.kill()
+assert got_that_far
+
+retry = subprocess.run(command, env=env, stdout=subprocess.PIPE, text=True, timeout=120, check=True)
+statuses = collections.Counter(row["status"] for row in csv.DictReader(io.StringIO(retry.stdout)))
+expected = {"paid": BINS, "already_billed": KILL_AT, "billed": len(OVERAGES) - KILL_AT}
+assert statuses == expected, statuses
+assert charges == collections.Counter(OVERAGES), charges
