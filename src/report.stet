@@ -50,7 +50,7 @@ pub fn summary(lines: [Line]) -> Text {
   var text = lines.size.with_noun("lift", "lifts")
   for status in Status.all {
     count = lines.count(line => line.outcome.status == status)
-    if count > 0 { text.add(", {count} {status.name}") }
+    if count > 0 { text.add(", {count.with_commas()} {status.name}") }
   }
 
   text

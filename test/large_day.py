@@ -89,8 +89,10 @@ with subprocess.Popen(command, env=env, stdout=subprocess.DEVNULL) as first:
     first.kill()
 assert got_that_far
 
-retry = subprocess.run(command, env=env, stdout=subprocess.PIPE, text=True, timeout=120, check=True)
+retry = subprocess.run(command, env=env, capture_output=True, text=True, timeout=120)
+assert retry.returncode == 0, retry.stderr
 statuses = collections.Counter(row["status"] for row in csv.DictReader(io.StringIO(retry.stdout)))
 expected = {"paid": BINS, "already_billed": KILL_AT, "billed": len(OVERAGES) - KILL_AT}
 assert statuses == expected, statuses
 assert charges == collections.Counter(OVERAGES), charges
+assert retry.stderr == "binlift: 100,100 lifts, 100,000 paid, 60 billed, 40 already_billed\n"
