@@ -19,3 +19,20 @@
 4. Nobody is charged for a lift until its photo has been fetched, and the charge carries that photo.
 5. No lift is billed twice, however often the run is retried and wherever it was cut off.
 6. No overage is dropped in silence: it's billed, or the run says that it wasn't and why.
+
+## Other rules
+- A customer's paid lifts are the sum over all of their bins, so a skipped bin covers an extra lift
+  of another. Customers are told apart by their exact text.
+- A customer's earliest lifts are the paid ones, and the rest are overages. Lifts at the same time
+  go by id. The report is in that order too.
+- A lift with no tag can match any bin, whether or not that bin has a tag.
+- Spaces around a cell are ignored, and so is the case of a tag.
+- An event that was uploaded twice counts once. Two different events with one id, a repeated bin id,
+  a tag on two bins or any bad row stop the run before it sends anything.
+- A lift that was sent is never billed to anyone else, and nothing is ever refunded. If its customer,
+  bin, time or verdict has changed, each run reports it for review, and still bills the other lifts.
+- A charge that the billing server refused the first time leaves no trace, so it can be billed to
+  another customer once the schedule is corrected.
+- A second run on the same ledger is refused while the first is going.
+- For `--patience`, a failure is a server that gives no answer, or a charge or look-up that's left in
+  doubt. A missing photo or a refused charge isn't one, and a billed charge starts the count again.
