@@ -21,6 +21,23 @@ import ./settle
 // Every charge goes through `settle_all`, so its claims cover the whole program.
 claim never uses Billing except [settle.settle_all]
 
+// Each option reaches the code that obeys it, whichever command is run.
+claim before reconcile.reconcile(_, _, tolerance) {
+  any cli.read<Options> returned options { tolerance == options.tolerance }
+}
+
+claim before BillingServer.new(_, rate) {
+  any cli.read<Options> returned options {
+    options.command is :bill(_, _, given) and rate == given.rate
+  }
+}
+
+claim before settle.settle_all(_, _, patience) {
+  any cli.read<Options> returned options {
+    options.command is :bill(_, _, given) and patience == given.patience
+  }
+}
+
 // Matches lifts against the day's scheduled bins, and bills the overages.
 data Options {
   tolerance: Tolerance = 500,  // how far from a bin a lift may be, in centimetres

@@ -78,6 +78,13 @@ fn expect_a_retry_to_finish() {
   expect Peers.charges.sorted() == [("T7-103", "bakery"), ("T7-105", "garage")]
 }
 
+// Replaces the day's upload with this many lifts of the garage's bin, which are all overages.
+fn write_overages(count: Int) {
+  var upload = "{lift_header}"
+  for n in 0..count { upload.add("T9-{n},2027-01-07T07:00:00Z,9000,2000,E203\n") }
+  write_file("lifts.csv", upload)
+}
+
 test "a preview gives every lift's verdict" {
   with_tool(() => {
     expect run_command("preview schedule.csv lifts.csv") == CommandResult {
@@ -139,6 +146,56 @@ test "the overages are billed, and a second run sends nothing" {
       == "binlift: 5 lifts, 2 paid, 1 flagged, 2 already_billed\n"
     expect since.outgoing_calls("POST").is_empty() and since.outgoing_calls("GET").is_empty()
     expect_a_retry_to_finish()
+  })
+}
+
+test "a run bills just the lifts that a preview with the same tolerance shows as overages" {
+  with_tool(() => {
+    // These are 500 cm and 501 cm from the garage's bin.
+    write_file(
+      "edge.csv",
+      "{lift_header}T8-1,2027-01-07T07:00:00Z,9500,2000,\nT8-2,2027-01-07T07:01:00Z,9501,2000,\n",
+    )
+    (option, overages) = each(
+      ("--tolerance 199", "T7-105"),
+      ("", "T7-103 T7-105 T8-1"),
+      ("--tolerance 501", "T7-103 T7-105 T8-1 T8-2"),
+    )
+    preview = run_command("preview schedule.csv lifts.csv edge.csv {option}")
+    run = run_command("bill schedule.csv lifts.csv edge.csv --ledger ledger {option}")
+    expect run.stdout == preview.stdout.replace(",overage,", ",billed,")
+    expect Peers.charges.map(((lift, _)) => lift).join(" ") == overages
+  })
+}
+
+test "the billing server gets as many requests a second as --rate says, and no more" {
+  with_tool(() => {
+    (option, rate) = each(("--rate 2", 2), ("", 10), ("--rate 11", 11))
+    write_overages(rate + 2)
+
+    // The first run leaves a charge in doubt, so that the second has a look-up to count too.
+    set_peer("billing", :status(500))
+    expect run_command("{bill_command} --patience 1").exit_code == 1
+    set_peer("billing", :ok)
+
+    since = checkpoint()
+    expect run_command("{bill_command} {option}").exit_code == 0
+    calls = since.outgoing_calls("GET /charges/") + since.outgoing_calls("POST /charges")
+    times = calls.map(call => call.at).sorted()
+    expect times.size == rate + 3 and times[rate - 1] - times[0] < 1000
+    for at in rate..times.size { expect times[at] - times[at - rate] >= 1000 }
+  })
+}
+
+test "a failing server is called for as many overages as --patience says" {
+  with_tool(() => {
+    (option, patience) = each(("--patience 1", 1), ("", 5), ("--patience 6", 6))
+    write_overages(7)
+    set_peer("billing", :status(500))
+    run = run_command("{bill_command} {option}")
+    expect Peers.photographed.size == patience
+    expect run.exit_code == 1
+      and run.stderr == "binlift: 7 lifts, {7 - patience} not_billed, {patience} unconfirmed\n"
   })
 }
 
