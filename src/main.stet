@@ -127,6 +127,19 @@ fn finish(exit_code: u8, message: Str) -> u8 {
 }
 
 fn main() -> u8 {
+  // A run that got started always writes a report, and the exit code says how it went.
+  claim after run returned lines {
+    if io.write_stdout failed _ {
+      result == 3
+    } else {
+      io.write_stdout returned _
+        and result == if lines.any(line => line.outcome.status.is_open) { 1 } else { 0 }
+    }
+  }
+
+  // A run that couldn't start has sent nothing.
+  claim if run failed _ { result == 2 and settle.settle_all never called }
+
   options = cli.read<Options>("binlift") catch e { return cli.report(e) }
   lines = run(options) catch e { return finish(2, e.message) }
   io.write_stdout(report.to_csv(lines)) catch e {

@@ -3,7 +3,7 @@ import codec
 import tasks
 import server/scenarios {
   CommandResult, FakeResponse, PeerRequest, Peers, checkpoint, peer_address, run_command, set_peer,
-  wait, write_file,
+  start_command, wait, write_file,
 }
 
 with scenarios
@@ -245,6 +245,16 @@ test "a charge that the corrected schedule doesn't support is reported" {
       and run.stdout.ends_with(
         "T7-105,3,garage,review,was billed to garage for bin 3 at 2027-01-07T06:30:00.000Z\n"
       )
+  })
+}
+
+test "a run whose report can't be written exits with 3, and its charges aren't repeated" {
+  with_tool(() => {
+    run = start_command(each("preview schedule.csv lifts.csv", bill_command))
+    run.close_output()
+    expect run.wait_for_exit(1m) == 3
+    expect run.stderr().starts_with("binlift: the report is incomplete: ")
+    expect_a_retry_to_finish()
   })
 }
 

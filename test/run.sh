@@ -28,3 +28,9 @@ expect_text err 'no such file or folder'
 
 expect_exit 0 "$PROGRAM" --help
 expect_text out usage
+
+# Nothing can be written to /dev/full, as if the disk had filled up.
+if [ -c /dev/full ]; then
+  expect_exit 3 sh -c '"$PROGRAM" preview schedule.csv lifts.csv > /dev/full'
+  expect_text err 'the report is incomplete'
+fi
