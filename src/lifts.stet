@@ -12,11 +12,48 @@ pub data Lift { id: LiftId, time: Moment, reading: Reading }
 
 pub data ConflictingLifts { id: LiftId }
 
+pub spec fn has_distinct_ids(lifts: [Lift]) -> Bool {
+  every i in 0..lifts.size {
+    every j in i + 1..lifts.size { lifts[i].id != lifts[j].id }
+  }
+}
+
+// Lifts at the same time go by id.
+pub spec fn is_earliest_first(lifts: [Lift]) -> Bool {
+  every i in 0..lifts.size {
+    every j in i + 1..lifts.size {
+      lifts[i].time < lifts[j].time
+        or (lifts[i].time == lifts[j].time and lifts[i].id < lifts[j].id)
+    }
+  }
+}
+
 // Returns each lift once, earliest first. A unit may upload an event again, which is harmless, but
 // two different events can't share an id.
 pub fn in_order(uploaded: [Lift]) -> List<Lift> {
+  // Each uploaded lift is there exactly once, and there's nothing else.
+  claim if succeeds {
+    every lift in uploaded { result.has(lift) }
+      and every lift in result { uploaded.has(lift) }
+      and has_distinct_ids(result)
+  }
+
+  claim if succeeds { is_earliest_first(result) }
+
+  // The uploads are refused only over an id that two different events really share.
+  claim if fails ConflictingLifts(conflict) {
+    any one in uploaded {
+      any other in uploaded {
+        one.id == conflict.id and other.id == conflict.id and one != other
+      }
+    }
+  }
+
   var by_id = Map<LiftId, Lift>()
-  for lift in uploaded {
+  for at, lift in uploaded {
+    invariant every seen in uploaded[..at] { by_id.get(seen.id) == seen }
+    invariant every id, kept in by_id { kept.id == id and uploaded.has(kept) }
+
     if by_id.get_or_insert(lift.id, lift) != lift { fail ConflictingLifts { id: lift.id } }
   }
 

@@ -21,6 +21,11 @@ import ./settle
 // Every charge goes through `settle_all`, so its claims cover the whole program.
 claim never uses Billing except [settle.settle_all]
 
+// What's billed is the findings as they were read.
+claim before settle.settle_all(_, findings, _) {
+  any read_findings returned found { findings == found }
+}
+
 // Each option reaches the code that obeys it, whichever command is run.
 claim before reconcile.reconcile(_, _, tolerance) {
   any cli.read<Options> returned options { tolerance == options.tolerance }
@@ -70,6 +75,36 @@ fn read_text(file: cli.File) -> Text {
 }
 
 fn read_findings(schedule_file: cli.File, uploads: Uploads, tolerance: Tolerance) -> List<Finding> {
+  // Each lift of each upload has exactly one finding, earliest first, and there are no others.
+  claim if succeeds { input.parse_lifts.calls.size == uploads.size }
+  claim if succeeds {
+    every input.parse_lifts returned parsed {
+      every lift in parsed {
+        any finding in result { finding.lift == lift }
+      }
+    }
+  }
+
+  claim if succeeds {
+    every finding in result {
+      any input.parse_lifts returned parsed { parsed.has(finding.lift) }
+    }
+  }
+
+  claim if succeeds {
+    ordered = result.map(finding => finding.lift)
+    lifts.has_distinct_ids(ordered) and lifts.is_earliest_first(ordered)
+  }
+
+  // The verdicts are `reconcile`'s, for the schedule that was read.
+  claim if succeeds {
+    last reconcile.reconcile returned findings and findings == result
+  }
+
+  claim before reconcile.reconcile(day, _, _) {
+    any input.parse_schedule returned parsed { parsed.bins == day.bins }
+  }
+
   schedule_text = read_text(schedule_file)
   day = input.parse_schedule(schedule_text) catch e {
     fail CannotStart { message: "{schedule_file.path().display()}: {e}" }
@@ -77,6 +112,14 @@ fn read_findings(schedule_file: cli.File, uploads: Uploads, tolerance: Tolerance
 
   var uploaded = List<Lift>()
   for upload in uploads {
+    invariant every input.parse_lifts returned parsed {
+      every lift in parsed { uploaded.has(lift) }
+    }
+
+    invariant every lift in uploaded {
+      any input.parse_lifts returned parsed { parsed.has(lift) }
+    }
+
     text = read_text(upload)
     uploaded += input.parse_lifts(text) catch e {
       fail CannotStart { message: "{upload.path().display()}: {e}" }

@@ -120,6 +120,18 @@ test "several uploads are counted together, and a repeated one only once" {
   })
 }
 
+test "the order of the uploads and of their rows makes no difference" {
+  with_tool(() => {
+    rows = example_lifts.utf8_lossy().lines()[1..].reversed()
+    write_file("late.csv", "{lift_header}{rows[..3].join("\n")}")
+    write_file("early.csv", "{lift_header}{rows[2..].join("\n")}")
+    write_file("idle.csv", lift_header)
+    uploads = each("late.csv idle.csv early.csv", "early.csv late.csv idle.csv")
+    expect run_command("preview schedule.csv {uploads}")
+      == run_command("preview schedule.csv lifts.csv")
+  })
+}
+
 test "bad input is refused with the reason, and no report" {
   with_tool(() => {
     write_file("clash.csv", "{lift_header}T7-101,2027-01-07T05:00:00Z,400,0,E202\n")
