@@ -11,11 +11,45 @@ Entry is Json { is_saved = true }
 
 pub data LedgerError { message: Text }
 
-pub unique type Ledger { folder: Path, lock: io.Lock }
+// A change that's `done` survives a power cut. Any other may or may not have been made.
+pub port Ledger {
+  read(lift: LiftId) within forever -> found(Entry) | missing | failed(LedgerError)
+  write(entry: Entry) keeps within forever -> done | failed(LedgerError)
+  remove(lift: LiftId) keeps within forever -> done | failed(LedgerError)
+}
+
+const interrupted = LedgerError { message: "ledger: interrupted" }
+
+pub fn entry(lift: LiftId) -> Entry? {
+  match Ledger.read(lift) {
+    :found(saved) => saved
+    :missing => none
+    :failed(e) => fail e
+    :timed_out | :canceled | :malformed => fail interrupted
+  }
+}
+
+pub fn record(charge: Charge, state: State) {
+  match Ledger.write(Entry { charge, state }) {
+    :done => {}
+    :failed(e) => fail e
+    :timed_out | :canceled | :malformed => fail interrupted
+  }
+}
+
+pub fn forget(lift: LiftId) {
+  match Ledger.remove(lift) {
+    :done => {}
+    :failed(e) => fail e
+    :timed_out | :canceled | :malformed => fail interrupted
+  }
+}
+
+pub unique type LedgerFolder { folder: Path, lock: io.Lock }
 
 // Keeps other runs out until the ledger is dropped. The folder has to exist already, or a mistyped
 // name would start an empty ledger and forget what has been billed.
-pub fn Ledger.open(folder: Path) -> Ledger {
+pub fn LedgerFolder.open(folder: Path) -> LedgerFolder {
   lock = io.lock("{folder}/", 0s) catch e {
     if e.reason is :busy {
       fail LedgerError { message: "another run is using the ledger" }
@@ -24,31 +58,36 @@ pub fn Ledger.open(folder: Path) -> Ledger {
     fail ledger_error(e)
   }
 
-  Ledger { folder, lock }
+  LedgerFolder { folder, lock }
 }
 
 fn ledger_error(e: io.Error) -> LedgerError { LedgerError { message: "ledger {e.unquoted()}" } }
 
-fn Ledger.path(self, lift: LiftId) -> Path { "{@folder}/{lift}.json" }
+fn LedgerFolder.path(self, lift: LiftId) -> Path { "{@folder}/{lift}.json" }
 
-pub fn Ledger.entry(self, lift: LiftId) -> Entry? {
-  saved = io.read(@path(lift)) catch e {
-    if e.reason is :missing { return none }
-    fail ledger_error(e)
+pub LedgerFolder is Ledger {
+  fn read(self, lift: LiftId) -> Ledger.read {
+    saved = io.read(@path(lift)) catch e {
+      return if e.reason is :missing { :missing } else { :failed(ledger_error(e)) }
+    }
+
+    found = json.decode<Entry>(saved) catch e {
+      return :failed(LedgerError { message: "ledger {@path(lift).display()}: {e}" })
+    }
+
+    :found(found)
   }
 
-  json.decode<Entry>(saved) catch e {
-    fail LedgerError { message: "ledger {@path(lift).display()}: {e}" }
-  }
-}
+  fn write(self, entry: Entry) -> Ledger.write {
+    io.save(@path(entry.charge.lift_id), json.encode(entry)) catch e {
+      return :failed(ledger_error(e))
+    }
 
-// Once this has returned, the entry survives a power cut.
-pub fn Ledger.record(self, charge: Charge, state: State) {
-  io.save(@path(charge.lift_id), json.encode(Entry { charge, state })) catch e {
-    fail ledger_error(e)
+    :done
   }
-}
 
-pub fn Ledger.forget(self, lift: LiftId) {
-  io.remove(@path(lift)) catch e { fail ledger_error(e) }
+  fn remove(self, lift: LiftId) -> Ledger.remove {
+    io.remove(@path(lift)) catch e { return :failed(ledger_error(e)) }
+    :done
+  }
 }

@@ -10,7 +10,7 @@ import system
 import web
 import ./billing { Billing, BillingServer, RequestsPerSecond }
 import ./input
-import ./ledger { Ledger }
+import ./ledger { Ledger, LedgerFolder }
 import ./lifts { Lift }
 import ./photos { PhotoServer, Photos }
 import ./reconcile { Finding }
@@ -22,7 +22,7 @@ import ./settle
 claim never uses Billing except [settle.settle_all]
 
 // What's billed is the findings as they were read.
-claim before settle.settle_all(_, findings, _) {
+claim before settle.settle_all(findings, _) {
   any read_findings returned found { findings == found }
 }
 
@@ -37,7 +37,7 @@ claim before BillingServer.new(_, rate) {
   }
 }
 
-claim before settle.settle_all(_, _, patience) {
+claim before settle.settle_all(_, patience) {
   any cli.read<Options> returned options {
     options.command is :bill(_, _, given) and patience == given.patience
   }
@@ -144,12 +144,14 @@ fn bill(findings: [Finding], options: BillOptions) -> List<Line> {
     fail CannotStart { message: "{e}" }
   }
 
-  book = Ledger.open(options.ledger.path()) catch e { fail CannotStart { message: e.message } }
+  book = LedgerFolder.open(options.ledger.path()) catch e {
+    fail CannotStart { message: e.message }
+  }
 
   // The pool is quiet because the report already says what went wrong with each call.
   with Http = client.new_pool(quiet: true) {
-    with Photos = photo_server, Billing = billing_server {
-      settle.settle_all(book, findings, options.patience)
+    with Photos = photo_server, Billing = billing_server, Ledger = book {
+      settle.settle_all(findings, options.patience)
     }
   }
 }

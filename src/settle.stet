@@ -1,6 +1,6 @@
 // Bills the overages: for each one, fetch the photo, mark the ledger, and then submit the charge.
 import ./billing { Billing, Charge }
-import ./ledger { Entry, Ledger }
+import ./ledger { Entry }
 import ./photos { Photos }
 import ./reconcile { Finding }
 import ./report { Line, Outcome }
@@ -10,7 +10,7 @@ pub type Patience = Int where it >= 1
 // One lift's trouble doesn't hold up the others, and a later run takes up whatever is left. But a
 // stalled server costs minutes for each overage, so the calls stop once `patience` of them have met
 // an outage with none billed in between.
-pub fn settle_all(book: Ledger, findings: [Finding], patience: Patience) -> List<Line> {
+pub fn settle_all(findings: [Finding], patience: Patience) -> List<Line> {
   claim result.map(line => line.finding) == findings
 
   // No charge leaves until its own lift's photo has been fetched, and it carries that photo.
@@ -19,12 +19,12 @@ pub fn settle_all(book: Ledger, findings: [Finding], patience: Patience) -> List
   }
 
   // No charge leaves until the ledger has it, so a run that is cut off can't lose track of one.
-  claim before Billing.submit(charge, _) { last Ledger.record(_, charge, :sent) returned _ }
+  claim before Billing.submit(charge, _) { last ledger.record(charge, :sent) returned _ }
 
   // A charge leaves only if the ledger had no entry for its lift, or had this same charge as
   // unconfirmed and the billing server has said that it doesn't have it.
   claim before Billing.submit(charge, _) {
-    last Ledger.entry(_, lift) returned found and lift == charge.lift_id and match found {
+    last ledger.entry(lift) returned found and lift == charge.lift_id and match found {
       none => true
       some(entry) => entry.state is :sent
         and entry.charge == charge
@@ -51,7 +51,7 @@ pub fn settle_all(book: Ledger, findings: [Finding], patience: Patience) -> List
 
   var lines = List<Line>(), outages = 0
   for finding in findings {
-    outcome = settle(book, finding, has_given_up: outages >= patience) catch e {
+    outcome = settle(finding, has_given_up: outages >= patience) catch e {
       Outcome { status: :ledger_failed, detail: e.message }
     }
 
@@ -75,7 +75,7 @@ fn charge_for(finding: Finding) -> Charge? {
   }
 }
 
-fn settle(book: Ledger, finding: Finding, has_given_up: Bool) -> Outcome {
+fn settle(finding: Finding, has_given_up: Bool) -> Outcome {
   claim if succeeds and finding.verdict is :overage(_) {
     result.status.is_open or result.status is :billed | :already_billed
   }
@@ -83,25 +83,21 @@ fn settle(book: Ledger, finding: Finding, has_given_up: Bool) -> Outcome {
   claim Billing.submit.calls.size <= 1
   claim if succeeds and result.status is :billed {
     Billing.submit returned :accepted
-      and last Ledger.record(_, _, state) returned _
+      and last ledger.record(_, state) returned _
       and state is :billed
   }
 
   // A ledger entry is removed only if this call made it, and its charge certainly wasn't billed.
-  claim before Ledger.forget(_, lift) {
+  claim before ledger.forget(lift) {
     lift == finding.lift.id
-      and Ledger.entry(_, lift) returned none
+      and ledger.entry(lift) returned none
       and Billing.submit returned :refused(_) | :unreachable(_)
   }
 
   due = charge_for(finding)
-  entry = book.entry(finding.lift.id) else {
+  entry = ledger.entry(finding.lift.id) else {
     charge = due else return report.unbilled(finding)
-    return if has_given_up {
-      left_over(false, not_tried)
-    } else {
-      bill(book, charge, was_sent: false)
-    }
+    return if has_given_up { left_over(false, not_tried) } else { bill(charge, was_sent: false) }
   }
 
   // The schedule or the uploads have changed since this lift was sent. It's not billed again.
@@ -110,20 +106,20 @@ fn settle(book: Ledger, finding: Finding, has_given_up: Bool) -> Outcome {
   match entry.state {
     :billed => Outcome { status: :already_billed }
     :sent if has_given_up => left_over(true, not_tried)
-    :sent => resume(book, entry.charge)
+    :sent => resume(entry.charge)
   }
 }
 
 // An earlier run never learned what became of this charge. The key alone can't make it safe to send
 // again, since the server may have forgotten an old key. The look-up alone can't either, since a
 // recent charge may still be on its way. Together they cover both.
-fn resume(book: Ledger, charge: Charge) -> Outcome {
+fn resume(charge: Charge) -> Outcome {
   match Billing.look_up(charge.lift_id) {
     :present => {
-      book.record(charge, :billed)
+      ledger.record(charge, :billed)
       Outcome { status: :already_billed }
     }
-    :absent => bill(book, charge, was_sent: true)
+    :absent => bill(charge, was_sent: true)
     :unknown(why) => outage(true, "billing: {why}")
     :timed_out | :canceled | :malformed => outage(true, "billing: interrupted")
   }
@@ -140,7 +136,7 @@ fn describe(entry: Entry) -> Text {
 }
 
 // `was_sent` says that an earlier run may have billed this charge.
-fn bill(book: Ledger, charge: Charge, was_sent: Bool) -> Outcome {
+fn bill(charge: Charge, was_sent: Bool) -> Outcome {
   photo = match Photos.fetch(charge.lift_id) {
     :found(frame) => frame
     :unavailable(why) => return left_over(was_sent, "no photo: {why}")
@@ -148,15 +144,15 @@ fn bill(book: Ledger, charge: Charge, was_sent: Bool) -> Outcome {
     :timed_out | :canceled | :malformed => return outage(was_sent, "no photo: interrupted")
   }
 
-  book.record(charge, :sent)
+  ledger.record(charge, :sent)
   answer = Billing.submit(charge, photo)
 
   // With its mark gone, the lift can be billed afresh once the schedule has been corrected.
-  if answer is :refused(_) | :unreachable(_) and not was_sent { book.forget(charge.lift_id) }
+  if answer is :refused(_) | :unreachable(_) and not was_sent { ledger.forget(charge.lift_id) }
 
   match answer {
     :accepted => {
-      book.record(charge, :billed)
+      ledger.record(charge, :billed)
       Outcome { status: :billed }
     }
     :refused(why) => left_over(was_sent, "billing: {why}")

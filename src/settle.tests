@@ -1,5 +1,6 @@
 import io
 import system { FakeDisk }
+import ./ledger { Ledger, LedgerFolder }
 import ./lifts { Lift, LiftId }
 import ./photos { Photo }
 import ./report { Status }
@@ -40,7 +41,9 @@ fn flagged(id: LiftId) -> Finding { Finding { ..overage(id), verdict: :flagged(:
 
 fn run(findings: [Finding], patience: Patience = 5) -> List<Status> {
   io.make_folders("ledger")
-  settle_all(Ledger.open("ledger"), findings, patience).map(line => line.outcome.status)
+  with Ledger = LedgerFolder.open("ledger") {
+    settle_all(findings, patience).map(line => line.outcome.status)
+  }
 }
 
 test "each charge comes after its own lift's photo, and carries it" {
