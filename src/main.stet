@@ -18,8 +18,12 @@ import ./report { Line }
 import ./schedule { Tolerance }
 import ./settle
 
-// Every charge goes through `settle_all`, so its claims cover the whole program.
+// Every charge and ledger entry goes through `settle_all`, so its claims cover the whole program.
 claim never uses Billing except [settle.settle_all]
+claim never uses Ledger except [settle.settle_all]
+claim never uses files except [files.read, LedgerFolder.open, settle.settle_all]
+claim never uses network except [connect, settle.settle_all]
+claim before settle.settle_all { settle.settle_all never called }
 
 // What's billed is the findings as they were read.
 claim before settle.settle_all(findings, _) {

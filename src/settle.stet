@@ -1,6 +1,6 @@
 // Bills the overages: for each one, fetch the photo, mark the ledger, and then submit the charge.
 import ./billing { Billing, Charge }
-import ./ledger { Entry }
+import ./ledger { Entry, Ledger }
 import ./photos { Photos }
 import ./reconcile { Finding }
 import ./report { Line, Outcome }
@@ -12,6 +12,11 @@ pub type Patience = Int where it >= 1
 // an outage with none billed in between.
 pub fn settle_all(findings: [Finding], patience: Patience) -> List<Line> {
   claim result.map(line => line.finding) == findings
+
+  // A run is just one turn of `settle` after another, which the proof in retries.stet relies on.
+  claim never uses Billing except [settle]
+  claim never uses Ledger except [settle]
+  claim never uses tasks except [settle]
 
   // No charge leaves until its own lift's photo has been fetched, and it carries that photo.
   claim before Billing.submit(charge, photo) {
@@ -75,7 +80,7 @@ fn charge_for(finding: Finding) -> Charge? {
   }
 }
 
-fn settle(finding: Finding, has_given_up: Bool) -> Outcome {
+pub fn settle(finding: Finding, has_given_up: Bool) -> Outcome {
   claim if succeeds and finding.verdict is :overage(_) {
     result.status.is_open or result.status is :billed | :already_billed
   }

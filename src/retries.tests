@@ -1,0 +1,57 @@
+// A model in which nothing could be billed would pass the proof too. These tests show that this one
+// bills a lift, and that it notices a second charge.
+import ./lifts { Lift }
+import ./photos { Photos }
+import ./schedule { Bin, Position, Reading }
+
+// Every call succeeds, and whatever is sent arrives a second later.
+shared type GoodDay {}
+
+GoodDay is Chance {
+  fn happens(self) -> Bool { true }
+  fn delays(self) -> List<u32> { [1] }
+}
+
+GoodDay is Photos {
+  fn fetch(self, _lift: LiftId) -> Photos.fetch {
+    :found(Photo { media_type: "image/jpeg", bytes: "frame".bytes })
+  }
+}
+
+GoodDay is Ledger {
+  fn read(self, _lift: LiftId) -> Ledger.read { :missing }
+  fn write(self, _entry: Entry) -> Ledger.write { :done }
+  fn remove(self, _lift: LiftId) -> Ledger.remove { :done }
+}
+
+GoodDay is Billing {
+  fn submit(self, _charge: Charge, _photo: Photo) -> Billing.submit { :accepted }
+  fn look_up(self, _lift: LiftId) -> Billing.look_up { :absent }
+}
+
+with Chance, Photos, Ledger, Billing = GoodDay {}
+
+fn overage(id: LiftId) -> Turn {
+  position = Position { x: 0, y: 0 }
+  finding = Finding {
+    lift: Lift { id, time: Moment.epoch(), reading: Reading { position, tag: none } },
+    verdict: :overage(Bin { id: 7, customer: "ann", tag: none, position, paid_lifts: 0 }),
+  }
+
+  Turn { finding, has_given_up: false }
+}
+
+test "the model bills an overage once, whether or not its answer is lost" {
+  Billing.submit.answer_next(each(:accepted, :unconfirmed("timed out")))
+  expect times_billed("a", [overage("a"), overage("b"), overage("a")]) == 1
+  expect times_billed("a", [overage("b")]) == 0
+}
+
+test "the model bills a lift again if the ledger is lost and the key is forgotten" {
+  var world = World { lift: "a" }
+  take_turn(edit world, overage("a"))
+
+  world = World { ..world, entry: none, entry_on_disk: none, now: 7200, turn_began: 7200 }
+  with Ledger, Billing = edit world { _ = settle.settle(overage("a").finding, false) }
+  expect world.times_billed == 2
+}
