@@ -9,6 +9,7 @@ import ./ledger { Entry, Ledger }
 import ./lifts { LiftId }
 import ./photos { Photo }
 import ./reconcile { Finding }
+import ./report { Status }
 import ./settle
 
 // The proof holds for every answer that this port can give.
@@ -41,6 +42,12 @@ spec fn World.may_be_billed(self) -> Bool { @times_billed > 0 or @now < @on_its_
 spec fn World.is_safe(self) -> Bool {
   (not @may_be_billed() or (@entry is not none and @entry_on_disk is not none))
     and @is_server_safe()
+    and @is_ledger_true()
+}
+
+// An entry says `billed` only once that's true.
+spec fn World.is_ledger_true(self) -> Bool {
+  @times_billed > 0 or (@entry?.state != :billed and @entry_on_disk?.state != :billed)
 }
 
 spec fn World.is_server_safe(self) -> Bool {
@@ -128,13 +135,23 @@ World is Billing {
 // One lift's turn in some run. Its verdict may differ from one run to the next.
 pub data Turn { finding: Finding, has_given_up: Bool }
 
-fn take_turn(edit world: World, turn: Turn) {
+fn take_turn(edit world: World, turn: Turn) -> Status {
   proved require world.is_safe()
   claim world.is_safe()
 
+  // The report is true of the customer's invoice, and of any charge that's still on its way.
+  claim if turn.finding.lift.id == (old world).lift {
+    match result {
+      :billed | :already_billed => world.times_billed == 1
+      :paid | :flagged | :not_billed => not world.may_be_billed()
+      :unconfirmed | :review | :ledger_failed => true
+      :overage => false
+    }
+  }
+
   world.turn_began = world.now
   with Ledger, Billing = edit world {
-    _ = settle.settle(turn.finding, turn.has_given_up) catch _ {}
+    (settle.settle(turn.finding, turn.has_given_up).status) catch _ { :ledger_failed }
   }
 }
 
@@ -147,7 +164,7 @@ pub fn times_billed(lift: LiftId, turns: [Turn]) -> Int {
   for turn in turns {
     invariant world.is_safe()
 
-    take_turn(edit world, turn)
+    _ = take_turn(edit world, turn)
     if Chance.happens() { world.entry = world.entry_on_disk }  // The power fails.
     world.pass_time()
   }

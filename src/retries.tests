@@ -49,7 +49,7 @@ test "the model bills an overage once, whether or not its answer is lost" {
 
 test "the model bills a lift again if the ledger is lost and the key is forgotten" {
   var world = World { lift: "a" }
-  take_turn(edit world, overage("a"))
+  expect take_turn(edit world, overage("a")) == :billed
 
   world = World { ..world, entry: none, entry_on_disk: none, now: 7200, turn_began: 7200 }
   with Ledger, Billing = edit world { _ = settle.settle(overage("a").finding, false) }

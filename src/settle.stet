@@ -54,6 +54,13 @@ pub fn settle_all(findings: [Finding], patience: Patience) -> List<Line> {
     }
   }
 
+  // Each line has the outcome of its own lift's turn.
+  claim every line in result {
+    line.outcome.status is :ledger_failed or any settle(finding) returned outcome {
+      finding == line.finding and outcome == line.outcome
+    }
+  }
+
   var lines = List<Line>(), outages = 0
   for finding in findings {
     outcome = settle(finding, has_given_up: outages >= patience) catch e {
