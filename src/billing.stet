@@ -47,8 +47,30 @@ fn confirms(response: web.Response, lift: LiftId) -> Bool {
   response.ok() and json.try_decode<Receipt>(body)?.lift_id == lift
 }
 
+spec fn is_receipt(response: web.Response, lift: LiftId) -> Bool {
+  200 <= response.status <= 299
+    and response.body.utf8() is some(body)
+    and json.try_decode<Receipt>(body) is some(receipt)
+    and receipt.lift_id == lift
+}
+
 pub BillingServer is Billing {
   fn submit(self, charge: Charge, photo: Photo) -> Billing.submit {
+    // The proof in retries.stet relies on the key, and on what the port says of each answer.
+    claim never uses network except [web.Client.send]
+    claim web.Client.send.calls.size <= 1
+    claim before web.Client.send(_, _, call) {
+      call.headers == [("idempotency-key", "overage-{charge.lift_id}")]
+    }
+
+    claim if result is :refused(_) | :unreachable(_) {
+      every web.Client.send returned sent { sent.shows_not_done() and sent.status() != 409 }
+    }
+
+    claim if result is :accepted {
+      any web.Client.send returned :response(response) { is_receipt(response, charge.lift_id) }
+    }
+
     body = json.encode(NewCharge {
       lift_id: charge.lift_id,
       customer: charge.customer,
@@ -65,6 +87,14 @@ pub BillingServer is Billing {
   }
 
   fn look_up(self, lift: LiftId) -> Billing.look_up {
+    claim if result is :absent {
+      any web.Client.send returned :response(response) { response.status == 404 }
+    }
+
+    claim if result is :present {
+      any web.Client.send returned :response(response) { is_receipt(response, lift) }
+    }
+
     sent = @api.send("/charges/{lift}", web.Request {})
     :response(response) = sent else return :unknown(sent.describe())
     if confirms(response, lift) { return :present }

@@ -67,6 +67,9 @@ fn LedgerFolder.path(self, lift: LiftId) -> Path { "{@folder}/{lift}.json" }
 
 pub LedgerFolder is Ledger {
   fn read(self, lift: LiftId) -> Ledger.read {
+    // An entry that can't be read isn't taken for a lift that was never sent.
+    claim if result is :missing { io.read failed io.Error { reason: :missing, .. } }
+
     saved = io.read(@path(lift)) catch e {
       return if e.reason is :missing { :missing } else { :failed(ledger_error(e)) }
     }
@@ -79,6 +82,8 @@ pub LedgerFolder is Ledger {
   }
 
   fn write(self, entry: Entry) -> Ledger.write {
+    claim if result is :done { io.save(durable: true) returned _ }
+
     io.save(@path(entry.charge.lift_id), json.encode(entry)) catch e {
       return :failed(ledger_error(e))
     }
@@ -87,6 +92,8 @@ pub LedgerFolder is Ledger {
   }
 
   fn remove(self, lift: LiftId) -> Ledger.remove {
+    claim if result is :done { io.remove(durable: true) returned _ }
+
     io.remove(@path(lift)) catch e { return :failed(ledger_error(e)) }
     :done
   }
