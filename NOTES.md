@@ -32,7 +32,8 @@
 - A lift that was sent is never billed to anyone else, and nothing is ever refunded. If its customer,
   bin, time or verdict has changed, each run reports it for review, and still bills the other lifts.
 - A charge that the billing server refused the first time leaves no trace, so it can be billed to
-  another customer once the schedule is corrected.
+  another customer once the schedule is corrected. That takes a 4xx other than 409, or no connection,
+  at every attempt. Any 5xx leaves the charge unconfirmed, even one that asks for a wait.
 - A second run on the same ledger is refused while the first is going.
 - For `--patience`, a failure is a server that gives no answer, or a charge or look-up that's left in
   doubt. A missing photo or a refused charge isn't one, and a billed charge starts the count again.

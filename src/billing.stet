@@ -21,9 +21,11 @@ pub port Billing {
 pub type RequestsPerSecond = Int where 1 <= it <= 1_000_000
 pub type BillingServer { api: web.Client }
 
+// The time limit keeps every attempt well within the hour for which a key is remembered.
+const retry = web.Retry { max_attempts: 3, statuses: [429, 500, 502, 503, 504], time_limit: 5m }
+
 // Every attempt waits its turn under the rate limit, and a 429 pauses the ones that follow it.
 pub fn BillingServer.new(api: web.Client, rate: RequestsPerSecond) -> BillingServer {
-  retry = web.Retry { max_attempts: 3, statuses: [429, 500, 502, 503, 504], time_limit: 5m }
   max_rate = rate_limit.WindowLimit { n: rate, per: 1s }
   BillingServer { api: web.Client { ..api, timeout: 30s, retry, max_rate } }
 }
@@ -54,17 +56,22 @@ spec fn is_receipt(response: web.Response, lift: LiftId) -> Bool {
     and receipt.lift_id == lift
 }
 
+// What README.md says that the billing server hasn't billed.
+spec fn is_turned_away(sent: web.SendResult) -> Bool {
+  sent is :not_sent(_) | :invalid(_)
+    or (sent.status() is some(status) and 400 <= status <= 499 and status != 409)
+}
+
 pub BillingServer is Billing {
   fn submit(self, charge: Charge, photo: Photo) -> Billing.submit {
     // The proof in retries.stet relies on the key, and on what the port says of each answer.
     claim never uses network except [web.Client.send]
-    claim web.Client.send.calls.size <= 1
-    claim before web.Client.send(_, _, call) {
-      call.headers == [("idempotency-key", "overage-{charge.lift_id}")]
+    claim before web.Client.send(client, _, call) {
+      client.retry is none and call.headers == [("idempotency-key", "overage-{charge.lift_id}")]
     }
 
     claim if result is :refused(_) | :unreachable(_) {
-      every web.Client.send returned sent { sent.shows_not_done() and sent.status() != 409 }
+      every web.Client.send returned sent { is_turned_away(sent) }
     }
 
     claim if result is :accepted {
@@ -83,7 +90,18 @@ pub BillingServer is Billing {
     // The key depends on the lift alone, so it's the same in every attempt of every run.
     key = "overage-{charge.lift_id}"
     call = web.Request { method: "POST", headers: [("idempotency-key", key)], body: :json(body) }
-    read_answer(@api.send("/charges", call), charge.lift_id)
+
+    // Each attempt is judged here, since the client would take a 503 with a Retry-After to mean
+    // that nothing was done, and the billing server doesn't promise that.
+    one_try = web.Client { ..@api, retry: none }
+    var may_be_billed = false
+    sent = web.with_retries(call, retry, () => {
+      attempt = one_try.send("/charges", call)
+      if not billed_nothing(attempt) { may_be_billed = true }
+      attempt
+    })
+
+    read_answer(sent, charge.lift_id, may_be_billed)
   }
 
   fn look_up(self, lift: LiftId) -> Billing.look_up {
@@ -103,23 +121,20 @@ pub BillingServer is Billing {
   }
 }
 
-fn read_answer(sent: web.SendResult, lift: LiftId) -> Billing.submit {
+// A 409 says that another request has used this key, and that one may have billed the lift.
+fn billed_nothing(attempt: web.SendResult) -> Bool {
+  status = attempt.status() else return attempt.shows_not_done()
+  attempt.shows_not_done() and status is 400..=499 and status != 409
+}
+
+fn read_answer(sent: web.SendResult, lift: LiftId, may_be_billed: Bool) -> Billing.submit {
   :response(response) = sent else {
-    return if sent.shows_not_done() {
-      :unreachable(sent.describe())
-    } else {
-      :unconfirmed(sent.describe())
-    }
+    return if may_be_billed { :unconfirmed(sent.describe()) } else { :unreachable(sent.describe()) }
   }
 
   if confirms(response, lift) { return :accepted }
   if response.ok() { return :unconfirmed(not_named) }
 
-  // A 409 says that another request has used this key, and that one may have billed the lift.
   status = "status {response.status}"
-  if sent.shows_not_done() and response.status != 409 {
-    :refused(status)
-  } else {
-    :unconfirmed(status)
-  }
+  if may_be_billed { :unconfirmed(status) } else { :refused(status) }
 }

@@ -21,7 +21,7 @@ fn submit_to(script: [Reply]) -> Exchange<Billing.submit> {
 }
 
 test "a charge carries its photo, and has the same key at every attempt" {
-  trouble: Reply = each(:stall, :reset, :status(500), :status(429))
+  trouble: Reply = each(:stall, :reset, :status(500), :status(429), :status(503))
   exchange = submit_to([trouble, receipt])
   expect exchange.result == :accepted and exchange.requests.size == 2
   for request in exchange.requests {
@@ -47,11 +47,17 @@ test "a charge that may have been made is unconfirmed" {
     [:status(500)],
     [:status(409)],
     [:stall, :status(422)],
+    [response(503, "retry-after: 7200\r\n", "")],
+    [response(507, "retry-after: 1\r\n", "")],
+    [response(503, "retry-after: 1\r\n", ""), :status(429)],
+    [response(503, "retry-after: 1\r\n", ""), :status(422)],
     [response(303, "location: /sign-in\r\n", "")],
     [response(200, "", "<html>")],
     [response(201, "", `{"lift_id":"L2"}`)],
   ]
-  for script in scripts { expect submit_to(script).result is :unconfirmed(_) }
+
+  // Each gets a run of its own, since a Retry-After also holds up the calls that follow it.
+  expect submit_to(each(scripts)).result is :unconfirmed(_)
 }
 
 test "only a receipt or a 404 answers a look-up" {

@@ -2,8 +2,8 @@
 import codec
 import tasks
 import server/scenarios {
-  CommandResult, FakeResponse, PeerRequest, Peers, checkpoint, peer_address, run_command, set_peer,
-  start_command, wait, write_file,
+  CommandResult, FakeResponse, PeerRequest, Peers, checkpoint, peer_address, read_file, remove_file,
+  run_command, set_peer, start_command, wait, write_file,
 }
 
 with scenarios
@@ -19,6 +19,7 @@ shared type Servers {
   photographed: Set<Text> = Set(),
   keys: Map<Text, Moment> = Map(),  // Each key is forgotten an hour after its first use.
   charges: List<(Text, Text)> = [],
+  is_overloaded: Bool = false,  // It bills each charge, but answers that it's busy for two hours.
 }
 
 Servers is Peers {
@@ -50,9 +51,14 @@ fn Servers.charge(edit self, request: PeerRequest) -> FakeResponse {
     @charges.push((lift, request.text_at("customer")))
   }
 
+  if @is_overloaded {
+    return FakeResponse { status: 503, headers: [("retry-after", "7200")] }
+  }
+
   FakeResponse { status: 201, body: receipt(lift) }
 }
 
+fn Servers.set_overloaded(edit self, is_overloaded: Bool) { @is_overloaded = is_overloaded }
 fn Servers.has_billed(self, lift: Str) -> Bool { @charges.any(((billed, _)) => billed == lift) }
 fn receipt(lift: Str) -> Text { "\{\"lift_id\":\"{lift}\"\}" }
 
@@ -245,6 +251,31 @@ test "a retry that overtakes a late charge doesn't repeat it" {
     expect_a_retry_to_finish()
     wait(1m)
     expect Peers.charges.size == 2
+  })
+}
+
+test "a charge isn't sent again after a wait that outlasts its key" {
+  with_tool(() => {
+    Peers.set_overloaded(true)
+    expect start_command(bill_command).wait_for_exit(15m) == 1 and Peers.charges.size == 1
+
+    Peers.set_overloaded(false)
+    wait(2h)
+    expect_a_retry_to_finish()
+  })
+}
+
+// Once the keys are forgotten, nothing covers for it. README.md says so.
+test "the keys cover for a lost ledger as long as the billing server remembers them" {
+  with_tool(() => {
+    expect_a_retry_to_finish()
+    for lift in ["T7-103", "T7-105"] {
+      expect read_file("ledger/{lift}.json") is not none
+      remove_file("ledger/{lift}.json")
+    }
+
+    wait(50m)
+    expect_a_retry_to_finish()
   })
 }
 

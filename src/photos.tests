@@ -42,3 +42,9 @@ test "a server that stalls or refuses connections is given up on" {
   expect stalled.result is :silent(_) and stalled.requests.size == 3
   expect fetch_from([]).result is :silent(_)
 }
+
+// A look-up comes before the fetch, and it's only good for as long as a key is remembered.
+test "a fetch doesn't wait for hours when it's asked to" {
+  exchange = fetch_from([response(429, "retry-after: 7200\r\n", ""), response(200, jpeg, "frame")])
+  expect exchange.result == :unavailable("status 429") and exchange.requests.size == 1
+}
