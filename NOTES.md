@@ -34,6 +34,7 @@
 - A charge that the billing server refused the first time leaves no trace, so it can be billed to
   another customer once the schedule is corrected. That takes a 4xx other than 409, or no connection,
   at every attempt. Any 5xx leaves the charge unconfirmed, even one that asks for a wait.
+- In the report, a cell that a spreadsheet would run as a formula gets a `'` in front.
 - A second run on the same ledger is refused while the first is going.
 - For `--patience`, a failure is a server that gives no answer, or a charge or look-up that's left in
   doubt. A missing photo or a refused charge isn't one, and a billed charge starts the count again.

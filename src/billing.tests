@@ -60,6 +60,22 @@ test "a charge that may have been made is unconfirmed" {
   expect submit_to(each(scripts)).result is :unconfirmed(_)
 }
 
+test "a call is tried three times, for 30 seconds each" {
+  provider = server(10)
+  is_charge = each(true, false)
+  exchange = against([:stall], () => with Billing = provider {
+    if is_charge {
+      submit_sample() is :unconfirmed(_)
+    } else {
+      Billing.look_up("L1") is :unknown(_)
+    }
+  })
+
+  times = exchange.requests.map(request => request.at_ms)
+  expect exchange.result and times.size == 3
+  for at in 1..3 { expect 30_000 <= times[at] - times[at - 1] < 31_000 }
+}
+
 test "only a receipt or a 404 answers a look-up" {
   cases: List<(Reply, Billing.look_up)> = [
     (response(200, "", `{"lift_id":"L1"}`), :present),

@@ -22,6 +22,14 @@ test "cells are trimmed, and a tag's case doesn't matter" {
     and read[0].reading.position == Position { x: 1, y: 2 }
 }
 
+test "every number is read as it was written" (id: BinId, x: Coordinate, y: Coordinate, paid: u32) {
+  position = Position { x, y }
+  expect parse_schedule("{bin_header}{id},ann,,{x},{y},{paid}").bins
+    == [Bin { id, customer: "ann", tag: none, position, paid_lifts: paid }]
+  expect parse_lifts("{lift_header}a,1970-01-01T00:00:00Z,{x},{y},")
+    == [Lift { id: "a", time: Moment.epoch(), reading: Reading { position, tag: none } }]
+}
+
 test "a schedule can't repeat a bin or a tag, but many bins may have no tag" {
   expect schedule_problem("{bin_header}1,ann,A,0,0,1\n1,bob,B,0,0,1") == "bin 1 is listed twice"
   expect schedule_problem("{bin_header}1,ann,A,0,0,1\n2,bob,a,0,0,1") == "two bins have the tag A"

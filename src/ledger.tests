@@ -23,6 +23,30 @@ test "an entry is kept until it's replaced or forgotten" {
   }
 }
 
+test "the longest ids each have an entry of their own" {
+  ids: List<LiftId> = ["a".repeat(199) + "1", "a".repeat(199) + "2"]
+  with Ledger = new_ledger() {
+    for id in ids {
+      expect entry(id) is none
+      record(Charge { lift_id: id, customer: "ann", bin_id: 7, time: Moment.epoch() }, :sent)
+      expect entry(id)?.charge.lift_id == id
+    }
+  }
+}
+
+// A release that couldn't find the entries of the one before it would bill their lifts again.
+test "an entry that's already in an office's ledger is still read" {
+  with Ledger = new_ledger() {
+    io.save(
+      "ledger/L1.json",
+      `{"charge":{"lift_id":"L1","customer":"ann","bin_id":7,"time":"1970-01-01T00:00:00.000Z"},`
+        + `"state":"billed"}`,
+    )
+    charge = Charge { lift_id: "L1", customer: "ann", bin_id: 7, time: Moment.epoch() }
+    expect entry("L1") == Entry { charge, state: :billed }
+  }
+}
+
 test "a damaged entry isn't mistaken for a lift that was never billed" {
   with Ledger = new_ledger() {
     io.save("ledger/L1.json", each("", `{"charge":`, `{}`))

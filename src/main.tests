@@ -138,18 +138,31 @@ test "the order of the uploads and of their rows makes no difference" {
   })
 }
 
+test "a customer's name can't break the report, or run as a formula in a spreadsheet" {
+  with_tool(() => {
+    write_file("schedule.csv", example_schedule.replace("garage", `"=A1, ""B"""`))
+    expect run_command("preview schedule.csv lifts.csv").stdout
+      .ends_with(`"T7-105","3","'=A1, ""B""","overage",""` + "\n")
+  })
+}
+
 test "bad input is refused with the reason, and no report" {
   with_tool(() => {
     write_file("clash.csv", "{lift_header}T7-101,2027-01-07T05:00:00Z,400,0,E202\n")
+    write_file("twice.csv", example_schedule.replace("2,florist", "1,florist"))
     write_file("bad.csv", "{lift_header}T8-1,2027-01-07T05:00:00Z,east,0,\n")
+    command = each("preview", "bill --ledger ledger")
     for (files, message) in [
       ("none.csv lifts.csv", "none.csv: no such file or folder"),
+      ("twice.csv lifts.csv", "twice.csv: bin 1 is listed twice"),
       ("schedule.csv lifts.csv clash.csv", "two different lifts have the id T7-101"),
       ("schedule.csv bad.csv", "bad.csv: x_cm: must be a whole number, on line 2"),
     ] {
-      expect run_command("preview {files}")
+      expect run_command("{command} {files}")
         == CommandResult { exit_code: 2, stderr: "binlift: {message}\n" }
     }
+
+    expect Peers.photographed.is_empty()
   })
 }
 

@@ -24,6 +24,7 @@ test "anything but a whole image is no photo" {
     (Reply.status(404), "status 404"),
     (response(206, jpeg, "fra"), "status 206"),
     (response(200, "content-type: text/html\r\n", "sign in"), "the answer isn't an image"),
+    (response(200, "", "frame"), "the answer isn't an image"),
     (response(200, jpeg, ""), "the image is empty"),
     (
       :raw("HTTP/1.1 200 OK\r\n{jpeg}\r\nfra"),
@@ -40,6 +41,7 @@ test "anything but a whole image is no photo" {
 test "a server that stalls or refuses connections is given up on" {
   stalled = fetch_from([:stall])
   expect stalled.result is :silent(_) and stalled.requests.size == 3
+  expect 30_000 <= stalled.requests[1].at_ms - stalled.requests[0].at_ms < 31_000
   expect fetch_from([]).result is :silent(_)
 }
 

@@ -43,7 +43,9 @@ pub fn settle_all(findings: [Finding], patience: Patience) -> List<Line> {
     any finding in findings {
       finding.verdict is :overage(bin)
         and charge.lift_id == finding.lift.id
+        and charge.time == finding.lift.time
         and charge.customer == bin.customer
+        and charge.bin_id == bin.id
     }
   }
 

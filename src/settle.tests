@@ -39,11 +39,15 @@ fn overage(id: LiftId, customer: Customer = "ann") -> Finding {
 
 fn flagged(id: LiftId) -> Finding { Finding { ..overage(id), verdict: :flagged(:untagged) } }
 
-fn run(findings: [Finding], patience: Patience = 5) -> List<Status> {
+fn outcomes(findings: [Finding], patience: Patience = 5) -> List<Outcome> {
   io.make_folders("ledger")
   with Ledger = LedgerFolder.open("ledger") {
-    settle_all(findings, patience).map(line => line.outcome.status)
+    settle_all(findings, patience).map(line => line.outcome)
   }
+}
+
+fn run(findings: [Finding], patience: Patience = 5) -> List<Status> {
+  outcomes(findings, patience).map(outcome => outcome.status)
 }
 
 test "each charge comes after its own lift's photo, and carries it" {
@@ -117,6 +121,45 @@ test "missing photos, and outages that pass, don't stop the run" {
   ids: List<LiftId> = ["a", "b", "c", "d", "e", "f", "g"]
   expect run(ids.map(id => overage(id)), patience: 2)
     == [:not_billed, :not_billed, :unconfirmed, :billed, :unconfirmed, :billed, :billed]
+}
+
+test "a refused charge doesn't count against the patience" {
+  Billing.submit.answer_next(:refused("status 422"))
+  expect run([overage("a"), overage("b")], patience: 1) == [:not_billed, :billed]
+}
+
+test "a failed look-up counts against the patience, and an old charge doesn't restore it" {
+  Billing.submit.answer_next(:unconfirmed("timed out"))
+  expect run([overage("a"), overage("b")]) == [:unconfirmed, :billed]
+
+  Billing.look_up.answer_next(each(:unknown("status 500"), :canceled))
+  expect run([overage("a"), overage("b"), overage("c")], patience: 1)
+    == [:unconfirmed, :already_billed, :not_billed]
+}
+
+test "each overage that's left open says why" {
+  Photos.fetch.answer_next(:unavailable("status 404"))
+  Photos.fetch.answer_next(:silent("timed out"))
+  Billing.submit.answer_next(:refused("status 422"))
+  Billing.submit.answer_next(:unreachable("no route"))
+  Billing.submit.answer_next(:unconfirmed("status 500"))
+  ids: List<LiftId> = ["a", "b", "c", "d", "e", "f"]
+  expect outcomes(ids.map(id => overage(id)), patience: 3).map(outcome => outcome.detail) == [
+    "no photo: status 404",
+    "no photo: timed out",
+    "billing: status 422",
+    "billing: no route",
+    "billing: status 500",
+    "not tried, because a server keeps failing",
+  ]
+
+  Billing.look_up.answer_next(:unknown("status 502"))
+  expect outcomes([overage("e")])[0].detail == "billing: status 502"
+  expect outcomes([flagged("e")])[0].detail
+    == "may have been billed to ann for bin 7 at 1970-01-01T00:00:00.000Z"
+
+  io.save("ledger/e.json", "")
+  expect outcomes([overage("e")])[0].detail.starts_with("ledger ledger/e.json: ")
 }
 
 test "a damaged ledger entry holds up only its own lift" {

@@ -2,6 +2,7 @@
 """Bills a large day with the built program and real sockets, and kills it partway through."""
 import base64
 import collections
+import contextlib
 import csv
 import io
 import json
@@ -13,14 +14,16 @@ from http.server import BaseHTTPRequestHandler, ThreadingHTTPServer
 BINS = 100_000
 OVERAGES = [f"again-{n}" for n in range(0, BINS, 1000)]
 KILL_AT = 40
+TOO_LARGE = "too-large"
 
 charges = collections.Counter()
 lost_its_answer = threading.Event()
 
 
 def frame(lift):
-    # One frame has the largest size that the program accepts.
-    return lift.encode().ljust(64 << 20 if lift == OVERAGES[0] else 50_000, b"\xff")
+    # One frame has the largest size that the program accepts, and one has a byte more.
+    sizes = {OVERAGES[0]: 64 << 20, TOO_LARGE: (64 << 20) + 1}
+    return lift.encode().ljust(sizes.get(lift, 50_000), b"\xff")
 
 
 class Servers(BaseHTTPRequestHandler):
@@ -34,7 +37,8 @@ class Servers(BaseHTTPRequestHandler):
         self.send_header("content-type", media_type)
         self.send_header("content-length", str(len(body)))
         self.end_headers()
-        self.wfile.write(body)
+        with contextlib.suppress(ConnectionError):  # The program hangs up on a frame that's too large.
+            self.wfile.write(body)
 
     def receipt(self, status, lift):
         self.reply(status, "application/json", json.dumps({"lift_id": lift}).encode())
@@ -96,3 +100,10 @@ expected = {"paid": BINS, "already_billed": KILL_AT, "billed": len(OVERAGES) - K
 assert statuses == expected, statuses
 assert charges == collections.Counter(OVERAGES), charges
 assert retry.stderr == "binlift: 100,100 lifts, 100,000 paid, 60 billed, 40 already_billed\n"
+
+with open("extra.csv", "w") as extra:
+    print(f"lift_id,time,x_cm,y_cm,tag\n{TOO_LARGE},2027-01-07T10:00:00Z,0,0,", file=extra)
+late = subprocess.run([*command, "extra.csv"], env=env, capture_output=True, text=True, timeout=120)
+assert late.returncode == 1, late.stderr
+assert f"\n{TOO_LARGE},0,customer-0,not_billed," in late.stdout
+assert TOO_LARGE not in charges
