@@ -11,6 +11,9 @@
   lift is in range if dx² + dy² ≤ tolerance².
 - **What do the two servers' APIs look like?** The spec gives none, so README.md defines them. Check
   them against the real servers, above all that the billing server honours `Idempotency-Key`.
+- **Should rule 5 survive a lost ledger?** Today it doesn't, and README.md says what a loss costs.
+  Looking up every lift before its first charge would cover that, but it would double the requests
+  to the billing server, and so halve the charges a second under its rate limit.
 
 ## Rules that must always hold
 1. A lift counts against at most one bin: the nearest that qualifies, and the lower id in a tie.

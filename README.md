@@ -1,6 +1,6 @@
 # Bin Lift Reconciler
 `binlift` matches the trucks' lifts against the day's scheduled bins, flags those that match none,
-and bills each overage with its photo attached. It's always safe to run it again.
+and bills each overage with its photo attached. It's safe to run it again **with the same ledger**.
 
 ## Running it
 Build it with `stet release -o out/binlift`, and ship the whole of out/. A preview calls no server:
@@ -16,7 +16,8 @@ Build it with `stet release -o out/binlift`, and ship the whole of out/. A previ
 
 To bill, set `PHOTO_URL` and `BILLING_URL` (https, unless they're on this machine), and their bearer
 tokens `PHOTO_TOKEN` and `BILLING_TOKEN`. The ledger records what has been sent, so make it once,
-keep it, and use the same one for every run.
+keep it, and use the same one for every run. A run without it can bill lifts again (see
+[If the ledger is lost](#if-the-ledger-is-lost)).
 
     $ mkdir ledger
     $ out/binlift bill example/schedule.csv example/lifts.csv --ledger ledger
@@ -48,7 +49,7 @@ The report goes to standard output, and its summary to standard error.
 | `not_billed` | It's an overage that hasn't been billed. Run again |
 | `unconfirmed` | It may have been billed. Run again to find out and finish |
 | `review` | It was sent earlier, and the input no longer supports that charge. Correct it by hand on the billing server |
-| `ledger_failed` | Its ledger entry couldn't be read or written. Mend that, and run again |
+| `ledger_failed` | Its ledger entry couldn't be read or written. Mend that, and run again. Don't just delete the entry |
 
 The exit code is 1 if any lift has one of the last four statuses, 2 if the run couldn't start and
 sent nothing, 3 if the report couldn't be written, and otherwise 0.
@@ -64,21 +65,51 @@ A charge is JSON with `lift_id`, `customer`, `bin_id`, `time`, `photo_type` and 
 billing server sets the price. It has to bill once for each key, and remember a key for at least an
 hour. A call is tried up to three times, for 30 seconds each.
 
+## If the ledger is lost
+A lift with no ledger entry is taken for one that was never sent, and the billing server isn't asked
+about it. So a run on a new or empty folder **bills every overage in its uploads again**, unless the
+billing server still remembers the key, which it need only do for an hour. The report says `billed`,
+and nothing warns of it. An older backup, a second ledger or a deleted entry does the same for each
+lift that it lacks.
+
+After a loss, don't run `bill` on a day that may already have been billed. List that day's overages
+with `preview`, and finish them by hand on the billing server. A new ledger is safe for new days.
+Delete a damaged entry only if, an hour after the last run, the billing server has no such charge.
+
 ## What's proved, and what's only tested
-Proved, for the bins and lifts as they were read:
-- Each lift gets one verdict. It matches the nearest bin that's within the tolerance and has its tag,
-  if it read one, with the lower id winning a tie. It's flagged only if there's no such bin.
+Proved, for the bins and lifts as they were read from the files:
+- Each uploaded lift gets exactly one verdict, however often it was uploaded. They're taken earliest
+  first, and by id in a tie. Two different events with one id stop the run, and a repeat never does.
+- A lift matches the nearest bin that's within `--tolerance` and has its tag, if it read one, with
+  the lower id winning a tie. It's flagged only if there's no such bin. That goes for both commands.
 - A customer's overages are their matched lifts minus their paid lifts, or none if that's negative.
   No lift is an overage until their paid lifts are used up.
 - Only overages are submitted, each for the customer whose bin it matched.
 - A charge is submitted only after its lift's photo was fetched, and is passed on with that photo.
 - A charge is submitted only after it was recorded in the ledger, and only if the ledger had no entry
   for that lift, or had the same charge as unconfirmed and the billing server said that it had none.
+- Every attempt at a charge has its lift's key. The charge counts as not made only if each attempt
+  wasn't sent or got a 4xx other than 409, and as made only on a receipt that names the lift.
 - Every overage ends with a status that says it's billed, or with one that needs attention.
+- A run that got started exits with 3 if writing its report failed, and otherwise with 1 if a lift
+  needs attention, or 0. One that stops at its files, settings or ledger exits with 2, and has sent
+  nothing.
 
-Only tested: reading the files and dropping repeated events, the requests themselves and what their
-answers mean, the rate limit, the ledger's files and lock, and the report and exit codes. That **no
-lift is billed twice** rests on those too, and on the billing server's handling of keys. It's tested
-against simulated servers with lost replies, late charges, kills, power cuts, failing disks and two
-runs at once, and by killing the built program during a day of 100,000 bins. It hasn't been run
-against a real photo or billing server.
+**No lift is billed twice** is proved of the real billing code, run against a model of the ledger and
+the billing server (src/retries.stet). That covers any number of runs, with schedules that change,
+lost answers, late or repeated charges, forgotten keys, failed writes, kills and power cuts. So is
+this: a lift reported as `billed` or `already_billed` has been billed once, and one reported as
+`paid`, `flagged` or `not_billed` hasn't been, and has no charge on its way. The model assumes that:
+- Every run uses the same ledger, nothing else changes it, and its disk keeps what has been synced.
+- One run has the ledger at a time. On a network share, the lock may not keep out other machines.
+- The billing server does as [The servers](#the-servers) says, and a look-up sees every charge that it
+  has ever made.
+- A charge arrives within an hour of when the run took up its lift, or never. The time limits keep
+  that under 15 minutes, but not if the machine is put to sleep in the middle of a run.
+
+Only tested: reading the files, the rest of each request, the time limits, the ledger's file names,
+contents and lock, the report's text, and that an overage does get billed when the servers work.
+`--rate` and `--patience` are proved to reach the code that uses them, and obeying them is only
+tested. The whole program is tested against simulated servers with the faults above and two runs at
+once, and by killing it during a day of 100,000 bins. It hasn't been run against a real photo or
+billing server.
