@@ -79,7 +79,7 @@ Delete a damaged entry only if, an hour after the last run, the billing server h
 ## What's proved, and what's only tested
 Proved, for the bins and lifts as they were read from the files:
 - Each uploaded lift gets exactly one verdict, however often it was uploaded. They're taken earliest
-  first, and by id in a tie. Two different events with one id stop the run, and a repeat never does.
+  first, and by id in a tie. Two different events with one id stop the run.
 - A lift matches the nearest bin that's within `--tolerance` and has its tag, if it read one, with
   the lower id winning a tie. It's flagged only if there's no such bin. That goes for both commands.
 - A customer's overages are their matched lifts minus their paid lifts, or none if that's negative.
@@ -92,8 +92,8 @@ Proved, for the bins and lifts as they were read from the files:
   wasn't sent or got a 4xx other than 409, and as made only on a receipt that names the lift.
 - Every overage ends with a status that says it's billed, or with one that needs attention.
 - A run that got started exits with 3 if writing its report failed, and otherwise with 1 if a lift
-  needs attention, or 0. One that stops at its files, settings or ledger exits with 2, and has sent
-  nothing.
+  needs attention, or 0. One that stops at its files, URLs, tokens or ledger folder exits with 2,
+  and has sent nothing.
 
 **No lift is billed twice** is proved of the real billing code, run against a model of the ledger and
 the billing server (src/retries.stet). That covers any number of runs, with schedules that change,
@@ -104,12 +104,12 @@ this: a lift reported as `billed` or `already_billed` has been billed once, and 
 - One run has the ledger at a time. On a network share, the lock may not keep out other machines.
 - The billing server does as [The servers](#the-servers) says, and a look-up sees every charge that it
   has ever made.
-- A charge arrives within an hour of when the run took up its lift, or never. The time limits keep
-  that under 15 minutes, but not if the machine is put to sleep in the middle of a run.
+- A charge arrives within an hour of when the run took up its lift, or never. The time limits have
+  it sent within 15 minutes, unless the machine is put to sleep in the middle of a run.
 
 Only tested: reading the files, the rest of each request, the time limits, the ledger's file names,
-contents and lock, the report's text, and that an overage does get billed when the servers work.
-`--rate` and `--patience` are proved to reach the code that uses them, and obeying them is only
-tested. The whole program is tested against simulated servers with the faults above and two runs at
-once, and by killing it during a day of 100,000 bins. It hasn't been run against a real photo or
-billing server.
+contents and lock, the report's text, that good input is accepted, and that an overage does get billed
+when the servers work. `--rate` and `--patience` are proved to reach the code that uses them, and
+obeying them is only tested. The whole program is tested against simulated servers with the faults
+above and two runs at once, and by killing it during a day of 100,000 bins. It hasn't been run against
+a real photo or billing server.

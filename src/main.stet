@@ -30,6 +30,12 @@ claim before settle.settle_all(findings, _) {
   any read_findings returned found { findings == found }
 }
 
+// The report has a line for each finding, with the outcome that billing gave it.
+claim before report.to_csv(lines) {
+  any read_findings returned found { lines.map(line => line.finding) == found }
+    and every settle.settle_all returned settled { lines == settled }
+}
+
 // Each option reaches the code that obeys it, whichever command is run.
 claim before reconcile.reconcile(_, _, tolerance) {
   any cli.read<Options> returned options { tolerance == options.tolerance }

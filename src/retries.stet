@@ -162,6 +162,7 @@ pub fn times_billed(lift: LiftId, turns: [Turn]) -> Int {
 
   var world = World { lift }
   for turn in turns {
+    // Each turn, however it ends, leaves things safe for the next.
     invariant world.is_safe()
 
     _ = take_turn(edit world, turn)
