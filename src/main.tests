@@ -278,8 +278,7 @@ test "a charge isn't sent again after a wait that outlasts its key" {
   })
 }
 
-// Once the keys are forgotten, nothing covers for it. README.md says so.
-test "the keys cover for a lost ledger as long as the billing server remembers them" {
+test "a lost ledger doesn't get a lift billed again, even once its key is forgotten" {
   with_tool(() => {
     expect_a_retry_to_finish()
     for lift in ["T7-103", "T7-105"] {
@@ -287,7 +286,7 @@ test "the keys cover for a lost ledger as long as the billing server remembers t
       remove_file("ledger/{lift}.json")
     }
 
-    wait(50m)
+    wait(each(50m, 48h))
     expect_a_retry_to_finish()
   })
 }
