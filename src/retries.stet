@@ -16,6 +16,7 @@ import ./settle
 pub port Chance {
   happens() -> Bool
   delays() -> List<u32>  // in seconds
+  entry() -> Entry?
 }
 
 // The billing server remembers a key for at least this long after it has billed for it.
@@ -28,6 +29,7 @@ type World {
   lift: LiftId,
   entry: Entry? = none,
   entry_on_disk: Entry? = none,  // what a power cut would leave
+  is_ledger_intact: Bool = true,
   now: Int = 0,
   turn_began: Int = 0,
   on_its_way_until: Int = 0,  // Until then, a charge that was sent may arrive, any number of times.
@@ -37,19 +39,18 @@ type World {
 
 spec fn World.may_be_billed(self) -> Bool { @times_billed > 0 or @now < @on_its_way_until }
 
-// Why the rule holds: whatever may be billed has an entry, so it's only sent again after a look-up.
-// And whatever is still on its way once the lift is billed will arrive while the key is kept.
 spec fn World.is_safe(self) -> Bool {
-  (not @may_be_billed() or (@entry is not none and @entry_on_disk is not none))
-    and @is_server_safe()
-    and @is_ledger_true()
+  @is_server_safe() and (not @is_ledger_intact or @is_ledger_true())
 }
 
-// An entry says `billed` only once that's true.
+// Whatever may be billed has an entry, and an entry says `billed` only once that's true.
 spec fn World.is_ledger_true(self) -> Bool {
-  @times_billed > 0 or (@entry?.state != :billed and @entry_on_disk?.state != :billed)
+  (not @may_be_billed() or (@entry is not none and @entry_on_disk is not none))
+    and (@times_billed > 0 or (@entry?.state != :billed and @entry_on_disk?.state != :billed))
 }
 
+// Why the rule holds: whatever is still on its way once the lift is billed will arrive while the
+// key is kept.
 spec fn World.is_server_safe(self) -> Bool {
   0 <= @times_billed <= 1
     and @turn_began <= @now
@@ -77,6 +78,13 @@ fn World.pass_time(edit self) {
 fn World.change_entry(edit self, entry: Entry?, is_confirmed: Bool) {
   if is_confirmed or Chance.happens() { @entry = entry }
   if is_confirmed or Chance.happens() { @entry_on_disk = entry }
+}
+
+// The ledger is lost, restored from a backup, swapped for another or edited by hand.
+fn World.replace_ledger(edit self) {
+  @entry = Chance.entry()
+  @entry_on_disk = @entry
+  @is_ledger_intact = false
 }
 
 // Each of these first gets an answer from outside, which for the proof can be anything, and only
@@ -140,7 +148,7 @@ fn take_turn(edit world: World, turn: Turn) -> Status {
   claim world.is_safe()
 
   // The report is true of the customer's invoice, and of any charge that's still on its way.
-  claim if turn.finding.lift.id == (old world).lift {
+  claim if turn.finding.lift.id == (old world).lift and (old world).is_ledger_intact {
     match result {
       :billed | :already_billed => world.times_billed == 1
       :paid | :flagged | :not_billed => not world.may_be_billed()
@@ -167,6 +175,7 @@ pub fn times_billed(lift: LiftId, turns: [Turn]) -> Int {
 
     _ = take_turn(edit world, turn)
     if Chance.happens() { world.entry = world.entry_on_disk }  // The power fails.
+    if Chance.happens() { world.replace_ledger() }
     world.pass_time()
   }
 

@@ -10,6 +10,7 @@ shared type GoodDay {}
 GoodDay is Chance {
   fn happens(self) -> Bool { true }
   fn delays(self) -> List<u32> { [1] }
+  fn entry(self) -> Entry? { none }
 }
 
 GoodDay is Photos {
