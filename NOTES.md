@@ -11,16 +11,14 @@
   lift is in range if dx² + dy² ≤ tolerance².
 - **What do the two servers' APIs look like?** The spec gives none, so README.md defines them. Check
   them against the real servers, above all that the billing server honours `Idempotency-Key`.
-- **Should rule 5 survive a lost ledger?** Today it doesn't, and README.md says what a loss costs.
-  Looking up every lift before its first charge would cover that, but it would double the requests
-  to the billing server, and so halve the charges a second under its rate limit.
 
 ## Rules that must always hold
 1. A lift counts against at most one bin: the nearest that qualifies, and the lower id in a tie.
 2. A lift never counts against a bin that is beyond the tolerance, or whose tag isn't the one read.
 3. A customer's overages are their matched lifts minus their paid lifts, and never fewer than none.
 4. Nobody is charged for a lift until its photo has been fetched, and the charge carries that photo.
-5. No lift is billed twice, however often the run is retried and wherever it was cut off.
+5. No lift is billed twice, however often the run is retried, wherever it was cut off, and whatever
+   has happened to the ledger.
 6. No overage is dropped in silence: it's billed, or the run says that it wasn't and why.
 
 ## Other rules

@@ -1,6 +1,6 @@
 # Bin Lift Reconciler
 `binlift` matches the trucks' lifts against the day's scheduled bins, flags those that match none,
-and bills each overage with its photo attached. It's safe to run it again **with the same ledger**.
+and bills each overage with its photo attached. Running it again bills no lift twice.
 
 ## Running it
 Build it with `stet release -o out/binlift`, and ship the whole of out/. A preview calls no server:
@@ -16,8 +16,7 @@ Build it with `stet release -o out/binlift`, and ship the whole of out/. A previ
 
 To bill, set `PHOTO_URL` and `BILLING_URL` (https, unless they're on this machine), and their bearer
 tokens `PHOTO_TOKEN` and `BILLING_TOKEN`. The ledger records what has been sent, so make it once,
-keep it, and use the same one for every run. A run without it can bill lifts again (see
-[If the ledger is lost](#if-the-ledger-is-lost)).
+keep it, and use the same one for every run (see [If the ledger is lost](#if-the-ledger-is-lost)).
 
     $ mkdir ledger
     $ out/binlift bill example/schedule.csv example/lifts.csv --ledger ledger
@@ -27,7 +26,7 @@ Name **all of the day's uploads, and no other day's**, since they all count agai
 | Option | Default | Meaning |
 |-|-|-|
 | `--tolerance CM` | 500 | How far from a bin a lift may be |
-| `--rate N` | 10 | The most requests a second to the billing server, retries included |
+| `--rate N` | 10 | The most requests a second to the billing server, retries included. An overage takes two |
 | `--patience N` | 5 | Stop calling once a server has failed for this many overages in a row |
 
 ## Input
@@ -49,7 +48,7 @@ The report goes to standard output, and its summary to standard error.
 | `not_billed` | It's an overage that hasn't been billed. Run again |
 | `unconfirmed` | It may have been billed. Run again to find out and finish |
 | `review` | It was sent earlier, and the input no longer supports that charge. Correct it by hand on the billing server |
-| `ledger_failed` | Its ledger entry couldn't be read or written. Mend that, and run again. Don't just delete the entry |
+| `ledger_failed` | Its ledger entry couldn't be read or written. Mend that, or delete a damaged entry, and run again |
 
 The exit code is 1 if any lift has one of the last four statuses, 2 if the run couldn't start and
 sent nothing, 3 if the report couldn't be written, and otherwise 0.
@@ -63,18 +62,17 @@ sent nothing, 3 if the report couldn't be written, and otherwise 0.
 
 A charge is JSON with `lift_id`, `customer`, `bin_id`, `time`, `photo_type` and `photo` (base64). The
 billing server sets the price. It has to bill once for each key, and remember a key for at least an
-hour. A call is tried up to three times, for 30 seconds each.
+hour. Each lift is looked up before it's charged for. A call is tried up to three times, for 30
+seconds each.
 
 ## If the ledger is lost
-A lift with no ledger entry is taken for one that was never sent, and the billing server isn't asked
-about it. So a run on a new or empty folder **bills every overage in its uploads again**, unless the
-billing server still remembers the key, which it need only do for an hour. The report says `billed`,
-and nothing warns of it. An older backup, a second ledger or a deleted entry does the same for each
-lift that it lacks.
+A new or empty folder, an older backup or a deleted entry gets nothing billed twice, since the
+billing server is asked about each overage. If it has a charge that the ledger lacks, the lift is
+`already_billed`, and the detail says so.
 
-After a loss, don't run `bill` on a day that may already have been billed. List that day's overages
-with `preview`, and finish them by hand on the billing server. A new ledger is safe for new days.
-Delete a damaged entry only if, an hour after the last run, the billing server has no such charge.
+But only the ledger knows who was billed, and what's still unconfirmed. A lift that has lost its
+entry never comes up for `review`, and may have been billed even though it's reported as `paid`,
+`flagged` or `not_billed`. So if you correct such a day's input, check its charges by hand.
 
 ## What's proved, and what's only tested
 Proved, for the bins and lifts as they were read from the files:
@@ -86,8 +84,8 @@ Proved, for the bins and lifts as they were read from the files:
   No lift is an overage until their paid lifts are used up.
 - Only overages are submitted, each for the customer whose bin it matched.
 - A charge is submitted only after its lift's photo was fetched, and is passed on with that photo.
-- A charge is submitted only after it was recorded in the ledger, and only if the ledger had no entry
-  for that lift, or had the same charge as unconfirmed and the billing server said that it had none.
+- A charge is submitted only after a look-up said that the billing server had none, and after it was
+  recorded in the ledger. The ledger had no entry for that lift, or the same charge as unconfirmed.
 - Every attempt at a charge has its lift's key. The charge counts as not made only if each attempt
   wasn't sent or got a 4xx other than 409, and as made only on a receipt that names the lift.
 - Every overage ends with a status that says it's billed, or with one that needs attention.
@@ -97,11 +95,13 @@ Proved, for the bins and lifts as they were read from the files:
 
 **No lift is billed twice** is proved of the real billing code, run against a model of the ledger and
 the billing server (src/retries.stet). That covers any number of runs, with schedules that change,
-lost answers, late or repeated charges, forgotten keys, failed writes, kills and power cuts. So is
-this: a lift reported as `billed` or `already_billed` has been billed once, and one reported as
-`paid`, `flagged` or `not_billed` hasn't been, and has no charge on its way. The model assumes that:
-- Every run uses the same ledger, nothing else changes it, and its disk keeps what has been synced.
-- One run has the ledger at a time. On a network share, the lock may not keep out other machines.
+lost answers, late or repeated charges, forgotten keys, failed writes, kills, power cuts and a ledger
+that's lost or replaced. So is this, as long as every run uses the same ledger, nothing else changes
+it, and its disk keeps what has been synced: a lift reported as `billed` or `already_billed` has been
+billed once, and one reported as `paid`, `flagged` or `not_billed` hasn't been, and has no charge on
+its way. The model assumes that:
+- There's one run at a time. The ledger's lock sees to that, but not between two ledgers, and perhaps
+  not between machines on a network share. That runs which overlap bill no lift twice is only tested.
 - The billing server does as [The servers](#the-servers) says, and a look-up sees every charge that it
   has ever made.
 - A charge arrives within an hour of when the run took up its lift, or never. The time limits have

@@ -2,8 +2,8 @@
 import codec
 import tasks
 import server/scenarios {
-  CommandResult, FakeResponse, PeerRequest, Peers, checkpoint, peer_address, read_file, remove_file,
-  run_command, set_peer, start_command, wait, write_file,
+  Behavior, CommandResult, FakeResponse, PeerRequest, PeerResponse, Peers, checkpoint, peer_address,
+  read_file, remove_file, run_command, set_peer, set_peer_behavior, start_command, wait, write_file,
 }
 
 with scenarios
@@ -75,8 +75,16 @@ fn with_tool(scene: fn()) {
     ("schedule.csv", example_schedule),
     ("lifts.csv", example_lifts),
     ("ledger/.keep", ""),
+    ("other-ledger/.keep", ""),
   ]
   scenarios.run(main, autostart: false, settings: variables, files: files, scene)
+}
+
+// Sets what the billing server does with charges. It goes on answering look-ups, with a token
+// delay, since `:ok` would leave them to the first rule.
+fn set_charges(response: PeerResponse) {
+  set_peer("billing", response)
+  set_peer_behavior("billing", Behavior { path: "/charges/", response: :slow(1ms) })
 }
 
 fn expect_a_retry_to_finish() {
@@ -204,8 +212,8 @@ test "the billing server gets as many requests a second as --rate says, and no m
     (option, rate) = each(("--rate 2", 2), ("", 10), ("--rate 11", 11))
     write_overages(rate + 2)
 
-    // The first run leaves a charge in doubt, so that the second has a look-up to count too.
-    set_peer("billing", :status(500))
+    // The first run leaves a charge in doubt, so that the second has one to resume too.
+    set_charges(:status(500))
     expect run_command("{bill_command} --patience 1").exit_code == 1
     set_peer("billing", :ok)
 
@@ -213,7 +221,7 @@ test "the billing server gets as many requests a second as --rate says, and no m
     expect run_command("{bill_command} {option}").exit_code == 0
     calls = since.outgoing_calls("GET /charges/") + since.outgoing_calls("POST /charges")
     times = calls.map(call => call.at).sorted()
-    expect times.size == rate + 3 and times[rate - 1] - times[0] < 1000
+    expect times.size == 2 * (rate + 2) and times[rate - 1] - times[0] < 1000
     for at in rate..times.size { expect times[at] - times[at - rate] >= 1000 }
   })
 }
@@ -222,7 +230,7 @@ test "a failing server is called for as many overages as --patience says" {
   with_tool(() => {
     (option, patience) = each(("--patience 1", 1), ("", 5), ("--patience 6", 6))
     write_overages(7)
-    set_peer("billing", :status(500))
+    set_charges(:status(500))
     run = run_command("{bill_command} {option}")
     expect Peers.photographed.size == patience
     expect run.exit_code == 1
@@ -244,7 +252,7 @@ test "nothing is billed while the photo server is failing" {
 
 test "a charge whose answer never came is unconfirmed, and isn't made again" {
   with_tool(() => {
-    set_peer("billing", each(:slow(40s), :late(10s)))
+    set_charges(each(:slow(40s), :late(10s)))
     run = run_command(bill_command)
     expect run.exit_code == 1 and run.stderr.ends_with("2 unconfirmed\n")
 
@@ -257,8 +265,9 @@ test "a charge whose answer never came is unconfirmed, and isn't made again" {
 
 test "a retry that overtakes a late charge doesn't repeat it" {
   with_tool(() => {
-    set_peer("billing", :late(20s))
-    expect run_command(bill_command).exit_code == 1 and Peers.charges.is_empty()
+    set_charges(:late(20s))
+    expect run_command(bill_command).stderr.ends_with("2 unconfirmed\n")
+      and Peers.charges.is_empty()
 
     set_peer("billing", :ok)
     expect_a_retry_to_finish()
@@ -287,6 +296,10 @@ test "a lost ledger doesn't get a lift billed again, even once its key is forgot
     }
 
     wait(each(50m, 48h))
+    expect run_command(bill_command).stdout.ends_with(
+      `garage,already_billed,"the billing server has a charge for this lift, but the ledger doesn't"`
+        + "\n"
+    )
     expect_a_retry_to_finish()
   })
 }
@@ -330,10 +343,14 @@ test "whatever fails, a retry leaves each overage billed once" {
   })
 }
 
-test "two runs at once bill each overage once" {
+test "two runs at once bill each overage once, whether or not they share a ledger" {
   with_tool(() => {
+    commands = [
+      bill_command,
+      each(bill_command, "bill schedule.csv lifts.csv --ledger other-ledger"),
+    ]
     set_peer("billing", :flaky(30))
-    _ = simulate(only: [], () => tasks.map_index(2, _ => run_command(bill_command)))
+    _ = simulate(only: [], () => tasks.map_index(2, n => run_command(commands[n])))
     set_peer("billing", :ok)
     expect_a_retry_to_finish()
   })

@@ -48,11 +48,15 @@ test "the model bills an overage once, whether or not its answer is lost" {
   expect times_billed("a", [overage("b")]) == 0
 }
 
-test "the model bills a lift again if the ledger is lost and the key is forgotten" {
+test "the model bills a lift again if it's sent once its key is forgotten" {
   var world = World { lift: "a" }
   expect take_turn(edit world, overage("a")) == :billed
 
-  world = World { ..world, entry: none, entry_on_disk: none, now: 7200, turn_began: 7200 }
-  with Ledger, Billing = edit world { _ = settle.settle(overage("a").finding, false) }
+  charge = Billing.submit.calls[0].args.charge
+  world = World { ..world, now: 7200, turn_began: 7200 }
+  with Billing = edit world {
+    _ = Billing.submit(charge, Photo { media_type: "", bytes: [] })
+  }
+
   expect world.times_billed == 2
 }

@@ -1,4 +1,5 @@
-// Bills the overages: for each one, fetch the photo, mark the ledger, and then submit the charge.
+// Bills the overages: for each one, look it up, fetch the photo, mark the ledger, and then submit
+// the charge.
 import ./billing { Billing, Charge }
 import ./ledger { Entry, Ledger }
 import ./photos { Photos }
@@ -26,15 +27,16 @@ pub fn settle_all(findings: [Finding], patience: Patience) -> List<Line> {
   // No charge leaves until the ledger has it, so a run that is cut off can't lose track of one.
   claim before Billing.submit(charge, _) { last ledger.record(charge, :sent) returned _ }
 
-  // A charge leaves only if the ledger had no entry for its lift, or had this same charge as
-  // unconfirmed and the billing server has said that it doesn't have it.
+  // A charge leaves only if the billing server has said that it doesn't have it.
+  claim before Billing.submit(charge, _) {
+    last Billing.look_up(asked) returned :absent and asked == charge.lift_id
+  }
+
+  // And only if the ledger had no entry for its lift, or had this same charge as unconfirmed.
   claim before Billing.submit(charge, _) {
     last ledger.entry(lift) returned found and lift == charge.lift_id and match found {
       none => true
-      some(entry) => entry.state is :sent
-        and entry.charge == charge
-        and last Billing.look_up(asked) returned :absent
-        and asked == charge.lift_id
+      some(entry) => entry.state is :sent and entry.charge == charge
     }
   }
 
@@ -78,6 +80,7 @@ pub fn settle_all(findings: [Finding], patience: Patience) -> List<Line> {
 }
 
 const not_tried = "not tried, because a server keeps failing"
+const not_in_ledger = "the billing server has a charge for this lift, but the ledger doesn't"
 
 fn charge_for(finding: Finding) -> Charge? {
   :overage(bin) = finding.verdict else return none
@@ -120,22 +123,7 @@ pub fn settle(finding: Finding, has_given_up: Bool) -> Outcome {
   match entry.state {
     :billed => Outcome { status: :already_billed }
     :sent if has_given_up => left_over(true, not_tried)
-    :sent => resume(entry.charge)
-  }
-}
-
-// An earlier run never learned what became of this charge. The key alone can't make it safe to send
-// again, since the server may have forgotten an old key. The look-up alone can't either, since a
-// recent charge may still be on its way. Together they cover both.
-fn resume(charge: Charge) -> Outcome {
-  match Billing.look_up(charge.lift_id) {
-    :present => {
-      ledger.record(charge, :billed)
-      Outcome { status: :already_billed }
-    }
-    :absent => bill(charge, was_sent: true)
-    :unknown(why) => outage(true, "billing: {why}")
-    :timed_out | :canceled | :malformed => outage(true, "billing: interrupted")
+    :sent => bill(entry.charge, was_sent: true)
   }
 }
 
@@ -149,8 +137,25 @@ fn describe(entry: Entry) -> Text {
   "{verb} to {charge.customer} for bin {charge.bin_id} at {charge.time}"
 }
 
-// `was_sent` says that an earlier run may have billed this charge.
+// `was_sent` says that the ledger has this charge as unconfirmed. A lift with no entry is looked up
+// too, since this may not be the ledger that it was billed with. The key alone can't make a charge
+// safe to send, since the server may have forgotten an old key. The look-up alone can't either,
+// since a recent charge may still be on its way. Together they cover both.
 fn bill(charge: Charge, was_sent: Bool) -> Outcome {
+  match Billing.look_up(charge.lift_id) {
+    :absent => send(charge, was_sent)
+    :present if was_sent => {
+      ledger.record(charge, :billed)
+      Outcome { status: :already_billed }
+    }
+    // A look-up doesn't say who was billed, so there's nothing to write in the ledger.
+    :present => Outcome { status: :already_billed, detail: not_in_ledger }
+    :unknown(why) => outage(was_sent, "billing: {why}")
+    :timed_out | :canceled | :malformed => outage(was_sent, "billing: interrupted")
+  }
+}
+
+fn send(charge: Charge, was_sent: Bool) -> Outcome {
   photo = match Photos.fetch(charge.lift_id) {
     :found(frame) => frame
     :unavailable(why) => return left_over(was_sent, "no photo: {why}")

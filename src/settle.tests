@@ -89,7 +89,16 @@ test "an unconfirmed charge isn't sent again unless the server says that it does
 
   Billing.look_up.answer_next(:present)
   for _ in 0..2 { expect run([overage("a")]) == [:already_billed] }
-  expect Billing.submit.calls.size == 1 and Billing.look_up.calls.size == 2
+  expect Billing.submit.calls.size == 1 and Billing.look_up.calls.size == 3
+}
+
+test "a lift with no entry isn't sent unless the server says that it doesn't have it" {
+  Billing.look_up.answer_next(each(:unknown("status 500"), :canceled))
+  expect run([overage("a"), overage("b")], patience: 1) == [:not_billed, :not_billed]
+
+  Billing.look_up.answer_next(:present)
+  expect run([overage("a")]) == [:already_billed] and not io.exists("ledger/a.json")
+  expect Photos.fetch never called and Billing.submit never called
 }
 
 test "a lift that was sent isn't billed again when its verdict changes" {
@@ -108,7 +117,8 @@ test "the calls stop after outages in a row, but the report is still true" {
   findings = [overage("a"), flagged("b"), overage("c"), overage("d"), overage("y"), overage("z")]
   expect run(findings, patience: 2)
     == [:not_billed, :flagged, :not_billed, :not_billed, :unconfirmed, :already_billed]
-  expect Photos.fetch(lift: "d") never called and Billing.look_up never called
+  expect Photos.fetch(lift: "d") never called
+  expect Billing.look_up.calls.map(call => call.args.lift) == ["y", "z", "a", "c"]
 }
 
 test "missing photos, and outages that pass, don't stop the run" {
