@@ -2,8 +2,9 @@
 import codec
 import tasks
 import server/scenarios {
-  Behavior, CommandResult, FakeResponse, PeerRequest, PeerResponse, Peers, checkpoint, peer_address,
-  read_file, remove_file, run_command, set_peer, set_peer_behavior, start_command, wait, write_file,
+  Behavior, CommandResult, FakeResponse, PeerRequest, PeerResponse, Peers, checkpoint, main_host,
+  move_clock, peer_address, read_file, remove_file, run_command, set_peer, set_peer_behavior,
+  start_command, wait, write_file,
 }
 
 with scenarios
@@ -20,6 +21,7 @@ shared type Servers {
   keys: Map<Text, Moment> = Map(),  // Each key is forgotten an hour after its first use.
   charges: List<(Text, Text)> = [],
   is_overloaded: Bool = false,  // It bills each charge, but answers that it's busy for two hours.
+  loses_answers: Bool = false,  // It bills each charge, and hangs up ten seconds later.
 }
 
 Servers is Peers {
@@ -55,10 +57,13 @@ fn Servers.charge(edit self, request: PeerRequest) -> FakeResponse {
     return FakeResponse { status: 503, headers: [("retry-after", "7200")] }
   }
 
+  if @loses_answers { return FakeResponse { status: 0, delay_ms: 10_000 } }
+
   FakeResponse { status: 201, body: receipt(lift) }
 }
 
 fn Servers.set_overloaded(edit self, is_overloaded: Bool) { @is_overloaded = is_overloaded }
+fn Servers.lose_answers(edit self, loses_answers: Bool) { @loses_answers = loses_answers }
 fn Servers.has_billed(self, lift: Str) -> Bool { @charges.any(((billed, _)) => billed == lift) }
 fn receipt(lift: Str) -> Text { "\{\"lift_id\":\"{lift}\"\}" }
 
@@ -283,6 +288,21 @@ test "a charge isn't sent again after a wait that outlasts its key" {
 
     Peers.set_overloaded(false)
     wait(2h)
+    expect_a_retry_to_finish()
+  })
+}
+
+// Ctrl-Z uses up a call's time limit. The machine's sleep doesn't, and only moves the date on.
+test "a charge isn't tried again after the run was suspended for longer than its key lasts" {
+  with_tool(() => {
+    Peers.lose_answers(true)
+    run = start_command(bill_command)
+    wait(5s)
+    expect Peers.charges.size == 1
+
+    if each(true, false) { main_host().pause(8h) } else { move_clock(8h) }
+    Peers.lose_answers(false)
+    expect run.wait_for_exit(9h) == 1 and run.stdout().contains("\nT7-103,1,bakery,unconfirmed,")
     expect_a_retry_to_finish()
   })
 }
