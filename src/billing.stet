@@ -10,12 +10,27 @@ pub data Charge { lift_id: LiftId, customer: Customer, bin_id: BinId, time: Mome
 
 pub port Billing {
   // After `refused` or `unreachable`, this call has billed nothing. After `unconfirmed`, it may
-  // have.
-  submit(charge: Charge, photo: Photo) within forever
+  // have. No attempt starts once the deadline has passed.
+  submit(charge: Charge, photo: Photo, deadline: Moment) within forever
     -> accepted | refused(Text) | unreachable(Text) | unconfirmed(Text)
 
   // Asks whether the lift has been billed. A charge that is still on its way counts as `absent`.
   look_up(lift: LiftId) within forever -> present | absent | unknown(Text)
+}
+
+// The deadline for a charge whose look-up is about to start. Until then, the server still remembers
+// the key of any charge that the look-up came too early to see.
+pub fn new_deadline() -> Moment {
+  claim any Clock.now returned now { result <= now + 15m }
+
+  Clock.now() + 15m
+}
+
+// This goes by the date, because the timers behind a time limit stop while the machine sleeps.
+fn has_passed(deadline: Moment) -> Bool {
+  claim any Clock.now returned now { result == (now >= deadline) }
+
+  Clock.now() >= deadline
 }
 
 pub type RequestsPerSecond = Int where 1 <= it <= 1_000_000
@@ -63,11 +78,18 @@ spec fn is_turned_away(sent: web.SendResult) -> Bool {
 }
 
 pub BillingServer is Billing {
-  fn submit(self, charge: Charge, photo: Photo) -> Billing.submit {
+  fn submit(self, charge: Charge, photo: Photo, deadline: Moment) -> Billing.submit {
     // The proof in retries.stet relies on the key, and on what the port says of each answer.
     claim never uses network except [web.Client.send]
     claim before web.Client.send(client, _, call) {
       client.retry is none and call.headers == [("idempotency-key", "overage-{charge.lift_id}")]
+    }
+
+    // Each attempt has a check of the deadline to itself.
+    claim before web.Client.send {
+      web.Client.send.calls.size < has_passed.calls.size
+        and last has_passed(checked) returned false
+        and checked == deadline
     }
 
     claim if result is :refused(_) | :unreachable(_) {

@@ -8,7 +8,7 @@ const receipt = response(201, "", `{"lift_id":"L1"}`)
 
 fn submit_sample() -> Billing.submit {
   charge = Charge { lift_id: "L1", customer: "ann", bin_id: 7, time: Moment.epoch() }
-  Billing.submit(charge, Photo { media_type: "image/jpeg", bytes: "frame".bytes })
+  Billing.submit(charge, Photo { media_type: "image/jpeg", bytes: "frame".bytes }, new_deadline())
 }
 
 fn server(rate: RequestsPerSecond) -> BillingServer {

@@ -22,7 +22,8 @@ pub port Chance {
 // The billing server remembers a key for at least this long after it has billed for it.
 const key_seconds = 3600
 
-// A charge arrives within this long of when the run took up its lift, or else never.
+// A charge arrives within this long of when the run took up its lift, or else never. That's the
+// 15 minutes in which `BillingServer.submit` may start an attempt, and 45 for it to get there.
 const delivery_seconds = 3600
 
 type World {
@@ -114,8 +115,8 @@ World is Ledger {
 }
 
 World is Billing {
-  fn submit(edit self, charge: Charge, photo: Photo) -> Billing.submit {
-    answer = Billing.submit(charge, photo)
+  fn submit(edit self, charge: Charge, photo: Photo, deadline: Moment) -> Billing.submit {
+    answer = Billing.submit(charge, photo, deadline)
     @pass_time()
     if charge.lift_id != @lift or answer is :refused(_) | :unreachable(_) { return answer }
 

@@ -26,7 +26,7 @@ GoodDay is Ledger {
 }
 
 GoodDay is Billing {
-  fn submit(self, _charge: Charge, _photo: Photo) -> Billing.submit { :accepted }
+  fn submit(self, _charge: Charge, _photo: Photo, _deadline: Moment) -> Billing.submit { :accepted }
   fn look_up(self, _lift: LiftId) -> Billing.look_up { :absent }
 }
 
@@ -55,7 +55,7 @@ test "the model bills a lift again if it's sent once its key is forgotten" {
   charge = Billing.submit.calls[0].args.charge
   world = World { ..world, now: 7200, turn_began: 7200 }
   with Billing = edit world {
-    _ = Billing.submit(charge, Photo { media_type: "", bytes: [] })
+    _ = Billing.submit(charge, Photo { media_type: "", bytes: [] }, billing.new_deadline())
   }
 
   expect world.times_billed == 2

@@ -20,20 +20,20 @@ pub fn settle_all(findings: [Finding], patience: Patience) -> List<Line> {
   claim never uses tasks except [settle]
 
   // No charge leaves until its own lift's photo has been fetched, and it carries that photo.
-  claim before Billing.submit(charge, photo) {
+  claim before Billing.submit(charge, photo, _) {
     Photos.fetch(lift: charge.lift_id) returned :found(photo)
   }
 
   // No charge leaves until the ledger has it, so a run that is cut off can't lose track of one.
-  claim before Billing.submit(charge, _) { last ledger.record(charge, :sent) returned _ }
+  claim before Billing.submit(charge, _, _) { last ledger.record(charge, :sent) returned _ }
 
   // A charge leaves only if the billing server has said that it doesn't have it.
-  claim before Billing.submit(charge, _) {
+  claim before Billing.submit(charge, _, _) {
     last Billing.look_up(asked) returned :absent and asked == charge.lift_id
   }
 
   // And only if the ledger had no entry for its lift, or had this same charge as unconfirmed.
-  claim before Billing.submit(charge, _) {
+  claim before Billing.submit(charge, _, _) {
     last ledger.entry(lift) returned found and lift == charge.lift_id and match found {
       none => true
       some(entry) => entry.state is :sent and entry.charge == charge
@@ -41,7 +41,7 @@ pub fn settle_all(findings: [Finding], patience: Patience) -> List<Line> {
   }
 
   // Only an overage is charged for, and only to the customer whose bin it matched.
-  claim before Billing.submit(charge, _) {
+  claim before Billing.submit(charge, _, _) {
     any finding in findings {
       finding.verdict is :overage(bin)
         and charge.lift_id == finding.lift.id
@@ -104,6 +104,11 @@ pub fn settle(finding: Finding, has_given_up: Bool) -> Outcome {
       and state is :billed
   }
 
+  // A charge's time counts from before its look-up.
+  claim billing.new_deadline.calls.size <= 1
+  claim before Billing.look_up { billing.new_deadline returned _ }
+  claim before Billing.submit(_, _, deadline) { billing.new_deadline returned deadline }
+
   // A ledger entry is removed only if this call made it, and its charge certainly wasn't billed.
   claim before ledger.forget(lift) {
     lift == finding.lift.id
@@ -142,8 +147,9 @@ fn describe(entry: Entry) -> Text {
 // safe to send, since the server may have forgotten an old key. The look-up alone can't either,
 // since a recent charge may still be on its way. Together they cover both.
 fn bill(charge: Charge, was_sent: Bool) -> Outcome {
+  deadline = billing.new_deadline()
   match Billing.look_up(charge.lift_id) {
-    :absent => send(charge, was_sent)
+    :absent => send(charge, was_sent, deadline)
     :present if was_sent => {
       ledger.record(charge, :billed)
       Outcome { status: :already_billed }
@@ -155,7 +161,7 @@ fn bill(charge: Charge, was_sent: Bool) -> Outcome {
   }
 }
 
-fn send(charge: Charge, was_sent: Bool) -> Outcome {
+fn send(charge: Charge, was_sent: Bool, deadline: Moment) -> Outcome {
   photo = match Photos.fetch(charge.lift_id) {
     :found(frame) => frame
     :unavailable(why) => return left_over(was_sent, "no photo: {why}")
@@ -164,7 +170,7 @@ fn send(charge: Charge, was_sent: Bool) -> Outcome {
   }
 
   ledger.record(charge, :sent)
-  answer = Billing.submit(charge, photo)
+  answer = Billing.submit(charge, photo, deadline)
 
   // With its mark gone, the lift can be billed afresh once the schedule has been corrected.
   if answer is :refused(_) | :unreachable(_) and not was_sent { ledger.forget(charge.lift_id) }

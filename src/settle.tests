@@ -17,7 +17,7 @@ Camera is Photos {
 shared type Accounts { billed: Set<Text> = Set() }
 
 Accounts is Billing {
-  fn submit(edit self, charge: Charge, _photo: Photo) -> Billing.submit {
+  fn submit(edit self, charge: Charge, _photo: Photo, _deadline: Moment) -> Billing.submit {
     @billed.add(charge.lift_id)
     :accepted
   }
@@ -57,7 +57,7 @@ test "each charge comes after its own lift's photo, and carries it" {
   expect run(findings) == [:billed, :flagged, :already_billed, :already_billed]
 
   expect Billing.submit.calls.map(call => call.args.charge.lift_id) == ["c", "d", "a"]
-  expect before Billing.submit(charge, photo) {
+  expect before Billing.submit(charge, photo, _) {
     Photos.fetch(lift: charge.lift_id) returned :found(photo)
   }
 }
