@@ -35,6 +35,8 @@
 - A charge that the billing server refused the first time leaves no trace, so it can be billed to
   another customer once the schedule is corrected. That takes a 4xx other than 409, or no connection,
   at every attempt. Any 5xx leaves the charge unconfirmed, even one that asks for a wait.
+- If a run is held up for 15 minutes in the middle of an overage, as when the machine sleeps, it
+  leaves that overage for the next run.
 - In the report, a cell that a spreadsheet would run as a formula gets a `'` in front.
 - A second run on the same ledger is refused while the first is going.
 - For `--patience`, a failure is a server that gives no answer, or a charge or look-up that's left in

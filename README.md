@@ -86,8 +86,9 @@ Proved, for the bins and lifts as they were read from the files:
 - A charge is submitted only after its lift's photo was fetched, and is passed on with that photo.
 - A charge is submitted only after a look-up said that the billing server had none, and after it was
   recorded in the ledger. The ledger had no entry for that lift, or the same charge as unconfirmed.
-- Every attempt at a charge has its lift's key. The charge counts as not made only if each attempt
-  wasn't sent or got a 4xx other than 409, and as made only on a receipt that names the lift.
+- Every attempt at a charge has its lift's key, and starts within 15 minutes of the look-up, by the
+  date. The charge counts as not made only if each attempt wasn't sent or got a 4xx other than 409,
+  and as made only on a receipt that names the lift.
 - Every overage ends with a status that says it's billed, or with one that needs attention.
 - A run that got started exits with 3 if writing its report failed, and otherwise with 1 if a lift
   needs attention, or 0. One that stops at its files, URLs, tokens or ledger folder exits with 2,
@@ -104,8 +105,8 @@ its way. The model assumes that:
   not between machines on a network share. That runs which overlap bill no lift twice is only tested.
 - The billing server does as [The servers](#the-servers) says, and a look-up sees every charge that it
   has ever made.
-- A charge arrives within an hour of when the run took up its lift, or never. The time limits have
-  it sent within 15 minutes, unless the machine is put to sleep in the middle of a run.
+- An attempt at a charge arrives within 45 minutes of its start, or never, and nobody sets the clock
+  back. A machine that falls asleep after an attempt has started, but before it has left, breaks this.
 
 Only tested: reading the files, the rest of each request, the time limits, the ledger's file names,
 contents and lock, the report's text, that good input is accepted, and that an overage does get billed

@@ -36,7 +36,7 @@ fn has_passed(deadline: Moment) -> Bool {
 pub type RequestsPerSecond = Int where 1 <= it <= 1_000_000
 pub type BillingServer { api: web.Client }
 
-// The time limit keeps every attempt well within the hour for which a key is remembered.
+// The time limit leaves room for a look-up, a photo and a charge before the charge's deadline.
 const retry = web.Retry { max_attempts: 3, statuses: [429, 500, 502, 503, 504], time_limit: 5m }
 
 // Every attempt waits its turn under the rate limit, and a 429 pauses the ones that follow it.
@@ -118,6 +118,8 @@ pub BillingServer is Billing {
     one_try = web.Client { ..@api, retry: none }
     var may_be_billed = false
     sent = web.with_retries(call, retry, () => {
+      if has_passed(deadline) { return :invalid("its deadline has passed") }
+
       attempt = one_try.send("/charges", call)
       if not billed_nothing(attempt) { may_be_billed = true }
       attempt

@@ -6,9 +6,9 @@ with fake_net, Http = client.new_pool(quiet: true)
 
 const receipt = response(201, "", `{"lift_id":"L1"}`)
 
-fn submit_sample() -> Billing.submit {
+fn submit_sample(deadline: Moment) -> Billing.submit {
   charge = Charge { lift_id: "L1", customer: "ann", bin_id: 7, time: Moment.epoch() }
-  Billing.submit(charge, Photo { media_type: "image/jpeg", bytes: "frame".bytes }, new_deadline())
+  Billing.submit(charge, Photo { media_type: "image/jpeg", bytes: "frame".bytes }, deadline)
 }
 
 fn server(rate: RequestsPerSecond) -> BillingServer {
@@ -17,7 +17,7 @@ fn server(rate: RequestsPerSecond) -> BillingServer {
 
 fn submit_to(script: [Reply]) -> Exchange<Billing.submit> {
   provider = server(10)
-  against(script, () => with Billing = provider { submit_sample() })
+  against(script, () => with Billing = provider { submit_sample(new_deadline()) })
 }
 
 test "a charge carries its photo, and has the same key at every attempt" {
@@ -60,12 +60,27 @@ test "a charge that may have been made is unconfirmed" {
   expect submit_to(each(scripts)).result is :unconfirmed(_)
 }
 
+test "no attempt starts after the deadline" {
+  provider = server(10)
+  (time_left, attempts) = each((0s, 0), (20s, 1), (50s, 2))
+  exchange =
+    against([:stall], () => with Billing = provider { submit_sample(Clock.now() + time_left) })
+
+  expect exchange.requests.size == attempts
+  if attempts == 0 {
+    expect exchange.result
+      == :unreachable("not sent, because it's invalid: its deadline has passed")
+  } else {
+    expect exchange.result is :unconfirmed(_)
+  }
+}
+
 test "a call is tried three times, for 30 seconds each" {
   provider = server(10)
   is_charge = each(true, false)
   exchange = against([:stall], () => with Billing = provider {
     if is_charge {
-      submit_sample() is :unconfirmed(_)
+      submit_sample(new_deadline()) is :unconfirmed(_)
     } else {
       Billing.look_up("L1") is :unknown(_)
     }
@@ -94,7 +109,7 @@ test "only a receipt or a 404 answers a look-up" {
 test "requests stay under the rate limit, and retries count too" {
   provider = server(3)
   exchange = against([:status(500), receipt, :reset, receipt], () => with Billing = provider {
-    for _ in 0..20 { expect submit_sample() == :accepted }
+    for _ in 0..20 { expect submit_sample(new_deadline()) == :accepted }
   })
 
   times = exchange.requests.map(request => request.at_ms)
