@@ -243,6 +243,15 @@ test "a failing server is called for as many overages as --patience says" {
   })
 }
 
+test "a photo server that stalls partway through each image is given up on" {
+  with_tool(() => {
+    write_overages(7)
+    set_peer_behavior("photos", Behavior { send_duration: 10m })
+    run = start_command("{bill_command} --patience 2")
+    expect run.wait_for_exit(1h) == 1 and Peers.photographed.size == 2
+  })
+}
+
 test "nothing is billed while the photo server is failing" {
   with_tool(() => {
     set_peer("photos", each(:status(404), :status(500), :stall, :drop, :down))
