@@ -243,6 +243,37 @@ test "a failing server is called for as many overages as --patience says" {
   })
 }
 
+type Call = look_up | photo | charge
+
+fn set_call(call: Call, response: PeerResponse) {
+  match call {
+    :look_up => set_peer_behavior("billing", Behavior { path: "/charges/", response })
+    :photo => set_peer("photos", response)
+    :charge => set_charges(response)
+  }
+}
+
+test "any trouble with a server counts against the patience, whichever call meets it" {
+  with_tool(() => {
+    set_call(
+      each(Call.all),
+      each(:stall, :drop, :status(429), :status(500), :status(503), :status(507)),
+    )
+    run = start_command("{bill_command} --patience 1")
+    expect run.wait_for_exit(15m) == 1
+    expect run.stdout()
+      .ends_with(`garage,not_billed,"not tried, because a server keeps failing"` + "\n")
+  })
+}
+
+test "a photo or a charge that's refused doesn't hold up the next lift" {
+  with_tool(() => {
+    set_call(each(:photo, :charge), :status(each(400, 403, 404, 410, 413, 422)))
+    run = run_command("{bill_command} --patience 1")
+    expect run.stderr.ends_with("2 not_billed\n") and not run.stdout.contains("not tried")
+  })
+}
+
 test "a photo server that stalls partway through each image is given up on" {
   with_tool(() => {
     write_overages(7)
