@@ -39,5 +39,6 @@
   leaves that overage for the next run.
 - In the report, a cell that a spreadsheet would run as a formula gets a `'` in front.
 - A second run on the same ledger is refused while the first is going.
-- For `--patience`, a failure is a server that gives no answer, or a charge or look-up that's left in
-  doubt. A missing photo or a refused charge isn't one, and a billed charge starts the count again.
+- For `--patience`, a failure is a call that ends with no whole answer, a 429 or a 5xx, or a charge
+  or look-up that's left in doubt. A missing photo or a refused charge isn't one, and only a billed
+  charge starts the count again. To get past lifts that fail in every run, raise `--patience`.

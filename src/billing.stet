@@ -160,5 +160,8 @@ fn read_answer(sent: web.SendResult, lift: LiftId, may_be_billed: Bool) -> Billi
   if response.ok() { return :unconfirmed(not_named) }
 
   status = "status {response.status}"
-  if may_be_billed { :unconfirmed(status) } else { :refused(status) }
+  if may_be_billed { return :unconfirmed(status) }
+
+  // A 429 says nothing against this charge, and the next is likely to get one too.
+  if response.status == 429 { :unreachable(status) } else { :refused(status) }
 }

@@ -36,7 +36,7 @@ test "a charge carries its photo, and has the same key at every attempt" {
 
 test "a charge that certainly wasn't made is refused or unreachable" {
   expect submit_to([:status(422)]).result == :refused("status 422")
-  expect submit_to([:status(429)]).result == :refused("status 429")
+  expect submit_to([:status(429)]).result == :unreachable("status 429")
   expect submit_to([]).result is :unreachable(_)
 }
 

@@ -5,8 +5,9 @@ import ./lifts { LiftId }
 pub data Photo { media_type: Text, bytes: List<u8> }
 
 pub port Photos {
-  // `unavailable` is an answer without a usable photo, and `silent` is no answer at all.
-  fetch(lift: LiftId) within forever -> found(Photo) | unavailable(Text) | silent(Text)
+  // `unavailable` says that this lift has no usable photo, and `failing` that the server is in
+  // trouble: it gave no whole answer, or a 429 or a 5xx.
+  fetch(lift: LiftId) within forever -> found(Photo) | unavailable(Text) | failing(Text)
 }
 
 pub type PhotoServer { api: web.Client }
@@ -19,8 +20,11 @@ pub fn PhotoServer.new(api: web.Client) -> PhotoServer {
 pub PhotoServer is Photos {
   fn fetch(self, lift: LiftId) -> Photos.fetch {
     sent = @api.send("/lifts/{lift}/frame", web.Request { max_body: 64 << 20 })
-    if sent is :response(response) { return read_photo(response) }
-    if sent.status() is none { :silent(sent.describe()) } else { :unavailable(sent.describe()) }
+    match sent {
+      :response(response) => read_photo(response)
+      :too_large(200, _) => :unavailable(sent.describe())
+      else => :failing(sent.describe())
+    }
   }
 }
 
@@ -34,6 +38,7 @@ fn read_photo(response: web.Response) -> Photos.fetch {
       and not (response.truncated or response.maybe_truncated)
   }
 
+  if response.status is 429 | 500..=599 { return :failing("status {response.status}") }
   if response.status != 200 { return :unavailable("status {response.status}") }
 
   media_type = (response.header("content-type") else "").cut(';').0.trim().lower_ascii()

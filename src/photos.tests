@@ -35,18 +35,18 @@ test "anything but a whole image is no photo" {
   }
 
   cut_short = Reply.raw("HTTP/1.1 200 OK\r\n{jpeg}content-length: 5\r\n\r\nfra")
-  expect fetch_from([cut_short]).result is :unavailable(_)
+  expect fetch_from([cut_short]).result is :failing(_)
 }
 
 test "a server that stalls or refuses connections is given up on" {
   stalled = fetch_from([:stall])
-  expect stalled.result is :silent(_) and stalled.requests.size == 3
+  expect stalled.result is :failing(_) and stalled.requests.size == 3
   expect 30_000 <= stalled.requests[1].at_ms - stalled.requests[0].at_ms < 31_000
-  expect fetch_from([]).result is :silent(_)
+  expect fetch_from([]).result is :failing(_)
 }
 
 // A look-up comes before the fetch, and it's only good for as long as a key is remembered.
 test "a fetch doesn't wait for hours when it's asked to" {
   exchange = fetch_from([response(429, "retry-after: 7200\r\n", ""), response(200, jpeg, "frame")])
-  expect exchange.result == :unavailable("status 429") and exchange.requests.size == 1
+  expect exchange.result == :failing("status 429") and exchange.requests.size == 1
 }

@@ -165,7 +165,7 @@ fn send(charge: Charge, was_sent: Bool, deadline: Moment) -> Outcome {
   photo = match Photos.fetch(charge.lift_id) {
     :found(frame) => frame
     :unavailable(why) => return left_over(was_sent, "no photo: {why}")
-    :silent(why) => return outage(was_sent, "no photo: {why}")
+    :failing(why) => return outage(was_sent, "no photo: {why}")
     :timed_out | :canceled | :malformed => return outage(was_sent, "no photo: interrupted")
   }
 

@@ -51,7 +51,7 @@ fn run(findings: [Finding], patience: Patience = 5) -> List<Status> {
 }
 
 test "each charge comes after its own lift's photo, and carries it" {
-  Photos.fetch.answer_next(each(:unavailable("status 404"), :silent("timed out"), :canceled))
+  Photos.fetch.answer_next(each(:unavailable("status 404"), :failing("timed out"), :canceled))
   findings = [overage("a"), flagged("b"), overage("c"), overage("d")]
   expect run(findings) == [:not_billed, :flagged, :billed, :billed]
   expect run(findings) == [:billed, :flagged, :already_billed, :already_billed]
@@ -112,7 +112,7 @@ test "the calls stop after outages in a row, but the report is still true" {
   Billing.submit.answer_next(:unconfirmed("timed out"))
   expect run([overage("y"), overage("z")]) == [:unconfirmed, :billed]
 
-  Photos.fetch.answer_next(:silent("timed out"))
+  Photos.fetch.answer_next(:failing("timed out"))
   Billing.submit.answer_next(:unreachable("refused"))
   findings = [overage("a"), flagged("b"), overage("c"), overage("d"), overage("y"), overage("z")]
   expect run(findings, patience: 2)
@@ -149,7 +149,7 @@ test "a failed look-up counts against the patience, and an old charge doesn't re
 
 test "each overage that's left open says why" {
   Photos.fetch.answer_next(:unavailable("status 404"))
-  Photos.fetch.answer_next(:silent("timed out"))
+  Photos.fetch.answer_next(:failing("timed out"))
   Billing.submit.answer_next(:refused("status 422"))
   Billing.submit.answer_next(:unreachable("no route"))
   Billing.submit.answer_next(:unconfirmed("status 500"))

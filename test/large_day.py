@@ -103,7 +103,9 @@ assert retry.stderr == "binlift: 100,100 lifts, 100,000 paid, 60 billed, 40 alre
 
 with open("extra.csv", "w") as extra:
     print(f"lift_id,time,x_cm,y_cm,tag\n{TOO_LARGE},2027-01-07T10:00:00Z,0,0,", file=extra)
-late = subprocess.run([*command, "extra.csv"], env=env, capture_output=True, text=True, timeout=120)
+    print("after-it,2027-01-07T10:01:00Z,0,0,", file=extra)
+command += ["extra.csv", "--patience", "1"]
+late = subprocess.run(command, env=env, capture_output=True, text=True, timeout=120)
 assert late.returncode == 1, late.stderr
 assert f"\n{TOO_LARGE},0,customer-0,not_billed," in late.stdout
-assert TOO_LARGE not in charges
+assert TOO_LARGE not in charges and charges["after-it"] == 1
