@@ -172,6 +172,12 @@ test "each overage that's left open says why" {
   expect outcomes([overage("e")])[0].detail.starts_with("ledger ledger/e.json: ")
 }
 
+test "on a disk that ignores case, a lift isn't given the charge of one whose id differs in case" {
+  Fs.ignores_case = true
+  expect run([overage("a", "ann"), overage("A", "bob")]) == [:billed, :ledger_failed]
+  expect run([overage("a", "ann"), flagged("A")]) == [:already_billed, :ledger_failed]
+}
+
 test "a damaged ledger entry holds up only its own lift" {
   expect run([overage("a")]) == [:billed]
   io.save("ledger/a.json", "")
