@@ -69,6 +69,7 @@ pub LedgerFolder is Ledger {
   fn read(self, lift: LiftId) -> Ledger.read {
     // An entry that can't be read isn't taken for a lift that was never sent.
     claim if result is :missing { io.read failed io.Error { reason: :missing, .. } }
+    claim if result is :found(own) { own.charge.lift_id == lift }
 
     saved = io.read(@path(lift)) catch e {
       return if e.reason is :missing { :missing } else { :failed(ledger_error(e)) }
