@@ -38,6 +38,8 @@
 - If a run is held up for 15 minutes in the middle of an overage, as when the machine sleeps, it
   leaves that overage for the next run.
 - In the report, a cell that a spreadsheet would run as a formula gets a `'` in front.
+- Lift ids that differ only in case are different lifts. If the ledger's disk ignores case, whichever
+  has no entry of its own is `ledger_failed`, and isn't billed.
 - A second run on the same ledger is refused while the first is going.
 - For `--patience`, a failure is a call that ends with no whole answer, a 429 or a 5xx, or a charge
   or look-up that's left in doubt. A missing photo or a refused charge isn't one, and only a billed

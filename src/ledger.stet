@@ -79,6 +79,12 @@ pub LedgerFolder is Ledger {
       return :failed(LedgerError { message: "ledger {@path(lift).display()}: {e}" })
     }
 
+    // Where file names ignore case, two ids can lead to one file.
+    if found.charge.lift_id != lift {
+      message = "ledger {@path(lift).display()}: it's the entry of lift {found.charge.lift_id}"
+      return :failed(LedgerError { message })
+    }
+
     :found(found)
   }
 
