@@ -22,6 +22,15 @@ test "cells are trimmed, and a tag's case doesn't matter" {
     and read[0].reading.position == Position { x: 1, y: 2 }
 }
 
+test "a no-break space around a customer or a tag is ignored like any other" {
+  space = each("\u{a0}", "\u{202f}", "\u{3000}")
+  expect parse_schedule(
+    "{bin_header}7,{space}ann lee{space},A{space},0,0,1\n8,bob,{space},0,0,1"
+  ).bins == parse_schedule("{bin_header}7,ann lee,A,0,0,1\n8,bob,,0,0,1").bins
+  expect parse_lifts("{lift_header}a,1970-01-01T00:00:00Z,0,0,{space}A")[0].reading.tag == "A"
+  expect schedule_problem("{bin_header}7,{space},A,0,0,1") == "customer: can't be blank, on line 2"
+}
+
 test "every number is read as it was written" (id: BinId, x: Coordinate, y: Coordinate, paid: u32) {
   position = Position { x, y }
   expect parse_schedule("{bin_header}{id},ann,,{x},{y},{paid}").bins
