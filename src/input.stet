@@ -1,11 +1,14 @@
 // Reads the schedule and the trucks' uploads from CSV.
 import csv
+import unicode
 import ./lifts { Lift, LiftId }
-import ./schedule { Bin, BinId, Coordinate, Customer, Position, Reading, Schedule }
+import ./schedule { Bin, BinId, Coordinate, Position, Reading, Schedule }
+
+type CustomerCell = Text where not unicode.trim(it).is_empty(), "can't be blank"
 
 data BinRow is csv.Csv {
   bin_id: BinId,
-  customer: Customer,
+  customer: CustomerCell,
   tag: Text,
   x_cm: Coordinate,
   y_cm: Coordinate,
@@ -31,17 +34,19 @@ pub Repeated is Shown {
   }
 }
 
+// This only trims ASCII, so cells of free text go through `unicode.trim` as well.
 const trimmed = csv.RecordOptions { trim_cells: true }
 
 // Tags are usually hexadecimal, which readers and office software write in either case.
 fn read_tag(cell: Str) -> Text? {
-  if cell.is_empty() { none } else { cell.upper_ascii() }
+  tag = unicode.trim(cell)
+  if tag.is_empty() { none } else { tag.upper_ascii() }
 }
 
 pub fn parse_schedule(text: Str) -> Schedule {
   bins = csv.decode<BinRow>(text, ',', trimmed).map(row => Bin {
     id: row.bin_id,
-    customer: row.customer,
+    customer: unicode.trim(row.customer),
     tag: read_tag(row.tag),
     position: Position { x: row.x_cm, y: row.y_cm },
     paid_lifts: row.paid_lifts,
