@@ -19,6 +19,11 @@ pub fn PhotoServer.new(api: web.Client) -> PhotoServer {
 
 pub PhotoServer is Photos {
   fn fetch(self, lift: LiftId) -> Photos.fetch {
+    // A photo is the whole of what the photo server sent.
+    claim if result is :found(photo) {
+      any web.Client.send returned :response(response) { read_photo(response) == :found(photo) }
+    }
+
     sent = @api.send("/lifts/{lift}/frame", web.Request { max_body: 64 << 20 })
     match sent {
       :response(response) => read_photo(response)
