@@ -10,7 +10,19 @@
 - **Is the tolerance a distance or a squared distance?** Here it's a distance in centimetres, and a
   lift is in range if dx² + dy² ≤ tolerance².
 - **What do the two servers' APIs look like?** The spec gives none, so README.md defines them. Check
-  them against the real servers, above all that the billing server honours `Idempotency-Key`.
+  them against the real servers, above all that the billing server honours `Idempotency-Key`,
+  and that its token may look up a charge. Nothing is billed without that.
+- **Should a run check that its uploads are the whole of one day?** It can't, since a schedule has no
+  date. With two days' uploads, the second day's paid lifts are billed as overages. With one truck's
+  upload at a time, each gets the customer's paid lifts afresh, and overages are missed. Both exit
+  with 0. A date or a shift's hours in the schedule would let a run refuse the first.
+- **What should a correction do to a day that's already billed?** Today a customer can end up with
+  more charges than overages. If a corrected time swaps their paid lift and their overage, the new
+  overage is billed, and the old charge is reported for review. If a billed lift is taken out of the
+  uploads, its charge stays, and isn't reported at all. The alternative is to hold a customer's new
+  charges until their reviews are cleared, which needs a way to clear one and a date for each day.
+- **Are "Bakery" and "bakery" one customer?** Here they're two, so they don't share paid lifts, and
+  the slip can cause a charge. The alternative is to refuse a schedule with names that close.
 
 ## Rules that must always hold
 1. A lift counts against at most one bin: the nearest that qualifies, and the lower id in a tie.
@@ -31,7 +43,8 @@
 - An event that was uploaded twice counts once. Two different events with one id, a repeated bin id,
   a tag on two bins or any bad row stop the run before it sends anything.
 - A lift that was sent is never billed to anyone else, and nothing is ever refunded. If its customer,
-  bin, time or verdict has changed, each run reports it for review, and still bills the other lifts.
+  bin, time or verdict has changed, each run that has the lift in its uploads reports it for review,
+  even once it's been corrected by hand, and still bills the other lifts.
 - A charge that the billing server refused the first time leaves no trace, so it can be billed to
   another customer once the schedule is corrected. That takes a 4xx other than 409, or no connection,
   at every attempt. Any 5xx leaves the charge unconfirmed, even one that asks for a wait.
@@ -41,6 +54,7 @@
 - Lift ids that differ only in case are different lifts. If the ledger's disk ignores case, whichever
   has no entry of its own is `ledger_failed`, and isn't billed.
 - A second run on the same ledger is refused while the first is going.
+- `--rate` counts within one run, so a run that starts as another ends can double it for a second.
 - For `--patience`, a failure is a call that ends with no whole answer, a 429 or a 5xx, or a charge
   or look-up that's left in doubt. A missing photo or a refused charge isn't one, and only a billed
   charge starts the count again. To get past lifts that fail in every run, raise `--patience`.

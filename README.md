@@ -108,9 +108,10 @@ its way. The model assumes that:
 - An attempt at a charge arrives within 45 minutes of its start, or never, and nobody sets the clock
   back. A machine that falls asleep after an attempt has started, but before it has left, breaks this.
 
-Only tested: reading the files, the rest of each request, the time limits, the ledger's file names,
-contents and lock, the report's text, that good input is accepted, and that an overage does get billed
-when the servers work. `--rate` and `--patience` are proved to reach the code that uses them, and
-obeying them is only tested. The whole program is tested against simulated servers with the faults
-above and two runs at once, and by killing it during a day of 100,000 bins. It hasn't been run against
-a real photo or billing server.
+Only tested: reading the files, each request's path and body (so that a photo or a look-up is for the
+right lift), the time limits, the ledger's file names, contents and lock, the report's text, which
+statuses need no attention, that good input is accepted, and that an overage does get billed when the
+servers work. `--rate` and `--patience` are proved to reach the code that uses them, and obeying them
+is only tested. The whole program is tested against simulated servers with the faults above and two
+runs at once, and by killing it during a day of 100,000 bins. It hasn't been run against a real photo
+or billing server.
