@@ -104,6 +104,20 @@ fn write_overages(count: Int) {
   write_file("lifts.csv", upload)
 }
 
+fn write_rows(file: Str, header: Str, rows: [Str]) { write_file(file, header + rows.join("\n")) }
+
+// Both commands stop with this message and no report. They send nothing and record nothing.
+fn expect_refusal(files: Str, message: Str) {
+  since = checkpoint()
+  for command in ["preview", "bill --ledger ledger"] {
+    expect run_command("{command} {files}")
+      == CommandResult { exit_code: 2, stderr: "binlift: {message}\n" }
+  }
+
+  expect since.outgoing_calls("GET").is_empty() and since.outgoing_calls("POST").is_empty()
+  expect scenarios.count_files_containing(`"charge"`) == 0
+}
+
 test "a preview gives every lift's verdict" {
   with_tool(() => {
     expect run_command("preview schedule.csv lifts.csv") == CommandResult {
@@ -176,6 +190,78 @@ test "bad input is refused with the reason, and no report" {
     }
 
     expect Peers.photographed.is_empty()
+  })
+}
+
+test "two days' uploads are refused, so that the second day's paid lifts aren't billed" {
+  with_tool(() => {
+    write_rows("monday.csv", lift_header, [
+      "T7-101,2027-01-04T06:00:00Z,0,0,E201",
+      "T7-102,2027-01-04T06:05:00Z,400,0,E202",
+    ])
+    write_rows("tuesday.csv", lift_header, [
+      "T7-201,2027-01-05T05:58:00Z,0,0,E201",
+      "T7-202,2027-01-05T06:04:00Z,400,0,E202",
+    ])
+    write_file("idle.csv", lift_header)
+    uploads = each("monday.csv tuesday.csv", "idle.csv tuesday.csv idle.csv monday.csv tuesday.csv")
+    expect_refusal(
+      "schedule.csv {uploads}",
+      "the lifts are 24 hours or more apart, from T7-101 at 2027-01-04T06:00:00.000Z in monday.csv"
+        + " to T7-202 at 2027-01-05T06:04:00.000Z in tuesday.csv",
+    )
+  })
+}
+
+test "lifts that are exactly 24 hours apart are refused, whatever their time zones" {
+  with_tool(() => {
+    write_rows("lifts.csv", lift_header, [
+      "T7-202,2027-01-05T05:00:00-01:00,400,0,E202",
+      "T7-101,2027-01-04T06:00:00Z,0,0,E201",
+    ])
+    expect_refusal(
+      "schedule.csv lifts.csv",
+      "the lifts are 24 hours or more apart, from T7-101 at 2027-01-04T06:00:00.000Z in lifts.csv"
+        + " to T7-202 at 2027-01-05T06:00:00.000Z in lifts.csv",
+    )
+  })
+}
+
+test "a lift that would be flagged counts toward the 24 hours too" {
+  with_tool(() => {
+    write_rows("lifts.csv", lift_header, [
+      "T7-101,2027-01-04T06:00:00Z,0,0,E201",
+      "T7-099,2026-12-28T06:00:00Z,9000,9000,",
+      "T7-102,2027-01-04T06:05:00Z,400,0,E202",
+    ])
+    expect_refusal(
+      "schedule.csv lifts.csv",
+      "the lifts are 24 hours or more apart, from T7-099 at 2026-12-28T06:00:00.000Z in lifts.csv"
+        + " to T7-102 at 2027-01-04T06:05:00.000Z in lifts.csv",
+    )
+  })
+}
+
+test "a night shift may cross midnight, and last until just short of 24 hours" {
+  with_tool(() => {
+    write_rows("night.csv", lift_header, [
+      "T7-102,2027-01-05T{each("23:59:59", "23:59:59.999999")}+02:00,400,0,E202",
+      "T7-101,2027-01-04T22:00:00Z,0,0,E201",
+      "T7-103,2027-01-05T00:30:00Z,0,0,E201",
+    ])
+    write_file("idle.csv", lift_header)
+    expect run_command("preview schedule.csv night.csv idle.csv") == CommandResult {
+      stdout: """
+        lift_id,bin_id,customer,status,detail
+        T7-101,1,bakery,paid,
+        T7-103,1,bakery,overage,
+        T7-102,2,florist,paid,
+
+        """,
+      stderr: "binlift: 3 lifts, 2 paid, 1 overage\n",
+    }
+
+    expect run_command("preview schedule.csv idle.csv").stderr == "binlift: 0 lifts\n"
   })
 }
 
