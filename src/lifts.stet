@@ -28,6 +28,12 @@ pub spec fn is_earliest_first(lifts: [Lift]) -> Bool {
   }
 }
 
+pub spec fn fits_in_a_day(lifts: [Lift]) -> Bool {
+  every one in lifts {
+    every other in lifts { one.time - other.time < 24h }
+  }
+}
+
 // Returns each lift once, earliest first. A unit may upload an event again, which is harmless, but
 // two different events can't share an id.
 pub fn in_order(uploaded: [Lift]) -> List<Lift> {

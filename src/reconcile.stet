@@ -1,5 +1,5 @@
 // Decides which of a day's lifts are paid for, which are overages, and which need a person's look.
-import ./lifts { Lift }
+import ./lifts { Lift, fits_in_a_day }
 import ./schedule { Bin, Customer, Schedule, Tolerance, is_best_match }
 
 // Why a lift matched no bin.
@@ -55,6 +55,9 @@ fn flag_for(lift: Lift, scheduled_tags: Set<Text>) -> Flag {
 // Gives each lift a verdict. The lifts that come first use up a customer's paid lifts, so a late
 // upload can add overages, but never takes back one that may already have been billed.
 pub fn reconcile(day: Schedule, lifts: [Lift], tolerance: Tolerance) -> List<Finding> {
+  // A schedule has one day's paid lifts, so another day's lifts would be taken for overages.
+  proved require fits_in_a_day(lifts)
+
   claim result.size == lifts.size
   claim every at, finding in result {
     finding.lift == lifts[at]
