@@ -12,10 +12,6 @@
 - **What do the two servers' APIs look like?** The spec gives none, so README.md defines them. Check
   them against the real servers, above all that the billing server honours `Idempotency-Key`,
   and that its token may look up a charge. Nothing is billed without that.
-- **Should a run check that its uploads are the whole of one day?** It can't, since a schedule has no
-  date. With two days' uploads, the second day's paid lifts are billed as overages. With one truck's
-  upload at a time, each gets the customer's paid lifts afresh, and overages are missed. Both exit
-  with 0. A date or a shift's hours in the schedule would let a run refuse the first.
 - **What should a correction do to a day that's already billed?** Today a customer can end up with
   more charges than overages. If a corrected time swaps their paid lift and their overage, the new
   overage is billed, and the old charge is reported for review. If a billed lift is taken out of the
@@ -32,6 +28,7 @@
 5. No lift is billed twice, however often the run is retried, wherever it was cut off, and whatever
    has happened to the ledger.
 6. No overage is dropped in silence: it's billed, or the run says that it wasn't and why.
+7. A run never counts lifts that are 24 hours or more apart against one schedule.
 
 ## Other rules
 - A customer's paid lifts are the sum over all of their bins, so a skipped bin covers an extra lift

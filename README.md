@@ -22,6 +22,10 @@ keep it, and use the same one for every run (see [If the ledger is lost](#if-the
     $ out/binlift bill example/schedule.csv example/lifts.csv --ledger ledger
 
 Name **all of the day's uploads, and no other day's**, since they all count against the one schedule.
+If the earliest and latest lifts are 24 hours or more apart, both commands refuse to run, and name
+those two lifts and their uploads. Flagged lifts count too, and a night shift may cross midnight.
+That's the only check: **a missing upload, or another day's that fits within 24 hours, goes
+unnoticed.** The first can hide overages, and the second can get paid lifts billed.
 
 | Option | Default | Meaning |
 |-|-|-|
@@ -78,6 +82,8 @@ entry never comes up for `review`, and may have been billed even though it's rep
 Proved, for the bins and lifts as they were read from the files:
 - Each uploaded lift gets exactly one verdict, however often it was uploaded. They're taken earliest
   first, and by id in a tie. Two different events with one id stop the run.
+- Lifts that are 24 hours or more apart are never counted against one schedule, and that check
+  refuses no others. The wording of its message is only tested.
 - A lift matches the nearest bin that's within `--tolerance` and has its tag, if it read one, with
   the lower id winning a tie. It's flagged only if there's no such bin. That goes for both commands.
 - A customer's overages are their matched lifts minus their paid lifts, or none if that's negative.

@@ -11,6 +11,7 @@ fn is_lift_id(id: Str) -> Bool {
 pub data Lift { id: LiftId, time: Moment, reading: Reading }
 
 pub data ConflictingLifts { id: LiftId }
+pub data TooFarApart { earliest: Lift, latest: Lift }
 
 pub spec fn has_distinct_ids(lifts: [Lift]) -> Bool {
   every i in 0..lifts.size {
@@ -64,4 +65,17 @@ pub fn in_order(uploaded: [Lift]) -> List<Lift> {
   }
 
   by_id.values().sorted_by(lift => (lift.time, lift.id[..]))
+}
+
+// A schedule has no date, so this goes by the lifts alone. A night shift may cross midnight.
+pub fn check_one_day(ordered: [Lift]) {
+  proved require is_earliest_first(ordered)
+  claim succeeds == fits_in_a_day(ordered)
+  claim if fails TooFarApart(ends) {
+    ordered.first() == ends.earliest and ordered.last() == ends.latest
+  }
+
+  earliest = ordered.first() else return
+  latest = ordered[ordered.size - 1]
+  if latest.time - earliest.time >= 24h { fail TooFarApart { earliest, latest } }
 }

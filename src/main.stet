@@ -121,7 +121,8 @@ fn read_findings(schedule_file: cli.File, uploads: Uploads, tolerance: Tolerance
   }
 
   var uploaded = List<Lift>()
-  for upload in uploads {
+  var sources = List<Size>()  // For each of those lifts, this has the position of its upload.
+  for at, upload in uploads {
     invariant every input.parse_lifts returned parsed {
       every lift in parsed { uploaded.has(lift) }
     }
@@ -134,10 +135,21 @@ fn read_findings(schedule_file: cli.File, uploads: Uploads, tolerance: Tolerance
     uploaded += input.parse_lifts(text) catch e {
       fail CannotStart { message: "{upload.path().display()}: {e}" }
     }
+
+    sources.grow_to(uploaded.size, at)
   }
 
   ordered = lifts.in_order(uploaded) catch e {
     fail CannotStart { message: "two different lifts have the id {e.id}" }
+  }
+
+  lifts.check_one_day(ordered) catch e {
+    ends = [e.earliest, e.latest].map(lift => {
+      at = uploaded.find(lift) else panic("each lift is from an upload")
+      "{lift.id} at {lift.time} in {uploads[sources[at]].path().display()}"
+    })
+
+    fail CannotStart { message: "the lifts are 24 hours or more apart, from {ends.join(" to ")}" }
   }
 
   reconcile.reconcile(day, ordered, tolerance)
