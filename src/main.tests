@@ -11,6 +11,7 @@ with scenarios
 
 const example_schedule: [u8] = embed "../example/schedule.csv"
 const example_lifts: [u8] = embed "../example/lifts.csv"
+const bin_header = "bin_id,customer,tag,x_cm,y_cm,paid_lifts\n"
 const lift_header = "lift_id,time,x_cm,y_cm,tag\n"
 
 const bill_command = "bill schedule.csv lifts.csv --ledger ledger"
@@ -262,6 +263,55 @@ test "a night shift may cross midnight, and last until just short of 24 hours" {
     }
 
     expect run_command("preview schedule.csv idle.csv").stderr == "binlift: 0 lifts\n"
+  })
+}
+
+// One of the customer's two bins is lifted twice, and the other is skipped.
+const one_bin_twice: [Str] = [
+  "T7-101,2027-01-04T06:00:00Z,0,0,E201",
+  "T7-102,2027-01-04T06:05:00Z,0,0,E201",
+]
+
+test "a name that's typed in two cases is refused, so that it can't cause a charge" {
+  with_tool(() => {
+    write_rows("schedule.csv", bin_header, ["1,Bakery,E201,0,0,1", "2,bakery,E202,2000,0,1"])
+    write_rows("lifts.csv", lift_header, one_bin_twice)
+    expect_refusal(
+      "schedule.csv lifts.csv",
+      `schedule.csv: one customer is spelled "Bakery" for bin 1 and "bakery" for bin 2`,
+    )
+  })
+}
+
+test "two spellings of an accented name are refused, even if neither has a lift" {
+  with_tool(() => {
+    write_rows("schedule.csv", bin_header, [
+      "1,CAFÉ Roma,E201,0,0,1",
+      "2,florist,E202,2000,0,1",
+      "3, cafe\u{301} Roma ,E203,4000,0,1",
+    ])
+    write_rows("lifts.csv", lift_header, ["T7-101,2027-01-04T06:00:00Z,2000,0,E202"])
+    expect_refusal(
+      "schedule.csv lifts.csv",
+      "schedule.csv: one customer is spelled \"CAFÉ Roma\" for bin 1"
+        + " and \"cafe\u{301} Roma\" for bin 3",
+    )
+  })
+}
+
+test "names that are the same once trimmed are one customer" {
+  with_tool(() => {
+    write_rows("schedule.csv", bin_header, ["1,Bakery,E201,0,0,1", "2, Bakery\u{a0},E202,2000,0,1"])
+    write_rows("lifts.csv", lift_header, one_bin_twice)
+    expect run_command("preview schedule.csv lifts.csv") == CommandResult {
+      stdout: """
+        lift_id,bin_id,customer,status,detail
+        T7-101,1,Bakery,paid,
+        T7-102,1,Bakery,paid,
+
+        """,
+      stderr: "binlift: 2 lifts, 2 paid\n",
+    }
   })
 }
 
