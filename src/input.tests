@@ -45,6 +45,65 @@ test "a schedule can't repeat a bin or a tag, but many bins may have no tag" {
   expect schedule_problem("{bin_header}1,ann,,0,0,1\n2,bob,,0,0,1") == ""
 }
 
+// Each row is one name, in ways that it may be typed. No two rows are the same customer.
+const spellings: List<List<Text>> = [
+  ["cafe", "Cafe", "CAFE"],
+  ["café", "CAFÉ", "cafe\u{301}", "CAFE\u{301}"],
+  ["cafè", "Cafe\u{300}"],
+  ["Việt", "Vie\u{323}\u{302}t", "Vie\u{302}\u{323}t", "VIÊ\u{323}T"],
+  ["Straße", "STRASSE", "STRAẞE"],
+  ["Σοφος", "ΣΟΦΟΣ"],
+  ["Хлеб", "хлеб"],
+  ["Yılmaz Fish", "yılmaz fish", "YILMAZ FISH"],
+  ["İpek Inn", "ipek inn", "I\u{307}PEK INN", "i\u{307}pek inn"],
+  ["Kir", "kir", "KİR"],
+  ["Kır", "kır"],
+  ["İZ"],
+  ["IZ", "ız"],
+  ["Inn 2", "INN 2", "inn 2"],
+  ["Inn  2"],
+  ["Inn2"],
+  ["Inn ²"],
+]
+
+fn schedule_of(names: [Text]) -> Text {
+  bin_header + List.filled_by(names.size, at => "{at},{names[at]},,0,0,1").join("\n")
+}
+
+test "two names are refused just if they differ in case, or in how an accent is typed" {
+  for row, ones in spellings {
+    for other_row, others in spellings {
+      for one in ones {
+        for other in others {
+          expected = if row == other_row and one != other {
+            "one customer is spelled \"{one}\" for bin 0 and \"{other}\" for bin 2"
+          } else {
+            ""
+          }
+
+          expect schedule_problem(schedule_of([one, "ann", "\u{a0}{other} "])) == expected
+        }
+      }
+    }
+  }
+}
+
+test "a schedule is read with its names as typed, unless one has two spellings" (
+  picks: List<(u8, u8)>,
+) {
+  rows = picks.map(((row, _)) => Int(row) % spellings.size)
+  names = List.filled_by(picks.size, at => {
+    ways = spellings[rows[at]]
+    copy ways[Int(picks[at].1) % ways.size]
+  })
+
+  if Set.of(names).size == Set.of(rows).size {
+    expect parse_schedule(schedule_of(names)).bins.map(bin => "{bin.customer}") == names
+  } else {
+    expect schedule_problem(schedule_of(names)).starts_with("one customer is spelled")
+  }
+}
+
 test "a bad cell is refused with its line and column" {
   for (row, column) in [
     ("1,,A,0,0,1", "customer"),

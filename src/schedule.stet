@@ -1,4 +1,5 @@
 // The day's scheduled bins, and the rule that matches a lift to one of them.
+import unicode
 
 // 10,000 km each way holds any UTM position, and keeps a squared distance inside an Int.
 pub type Coordinate = Int where -1_000_000_000 <= it <= 1_000_000_000
@@ -20,7 +21,20 @@ pub type Schedule { pub readonly bins: List<Bin> }
     every j in i..@bins.size { @bins[i].position.x <= @bins[j].position.x }
   }
 
+pub spec fn has_one_spelling_each(bins: [Bin]) -> Bool {
+  every one in bins {
+    every other in bins {
+      if unicode.name_key(one.customer) == unicode.name_key(other.customer) {
+        one.customer == other.customer
+      }
+    }
+  }
+}
+
 pub fn Schedule.new(bins: [Bin]) -> Schedule {
+  // Paid lifts are pooled by name, so a second spelling would leave some of them out.
+  proved require has_one_spelling_each(bins)
+
   claim is_permutation(result.bins, bins)
 
   Schedule { bins: bins.sorted_by(bin => bin.position.x) }
