@@ -17,8 +17,6 @@
   overage is billed, and the old charge is reported for review. If a billed lift is taken out of the
   uploads, its charge stays, and isn't reported at all. The alternative is to hold a customer's new
   charges until their reviews are cleared, which needs a way to clear one and a date for each day.
-- **Are "Bakery" and "bakery" one customer?** Here they're two, so they don't share paid lifts, and
-  the slip can cause a charge. The alternative is to refuse a schedule with names that close.
 
 ## Rules that must always hold
 1. A lift counts against at most one bin: the nearest that qualifies, and the lower id in a tie.
@@ -29,10 +27,13 @@
    has happened to the ledger.
 6. No overage is dropped in silence: it's billed, or the run says that it wasn't and why.
 7. A run never counts lifts that are 24 hours or more apart against one schedule.
+8. Nobody is charged because their name was typed in two cases.
 
 ## Other rules
 - A customer's paid lifts are the sum over all of their bins, so a skipped bin covers an extra lift
-  of another. Customers are told apart by their exact text.
+  of another.
+- Case is Unicode's, in which ß is ss, so "Weiß" and "Weiss" can't be on one schedule. The Turkish
+  pairs ı/I and i/İ count as case too, but "Kır" and "Kir" are two customers.
 - A customer's earliest lifts are the paid ones, and the rest are overages. Lifts at the same time
   go by id. The report is in that order too.
 - A lift with no tag can match any bin, whether or not that bin has a tag.

@@ -40,6 +40,10 @@ grid such as UTM, up to a billion either way. A tag may be blank.
 - **An upload** has `lift_id`, `time` (RFC 3339), `x_cm`, `y_cm` and `tag`. An id is 1 to 200 letters,
   digits, `-` or `_`, and has to be unique across all trucks and days.
 
+Spell each customer's name one way. Both commands refuse a schedule with two names that, once
+trimmed, differ only in case, or in whether an accented letter is one character or two. **Any other
+difference makes two customers,** who don't share paid lifts, as with "Cafe" and "Café".
+
 ## Output
 The report goes to standard output, and its summary to standard error.
 
@@ -84,6 +88,9 @@ Proved, for the bins and lifts as they were read from the files:
   first, and by id in a tie. Two different events with one id stop the run.
 - Lifts that are 24 hours or more apart are never counted against one schedule, and that check
   refuses no others. The wording of its message is only tested.
+- No schedule is used that has two names which Unicode's default rules make the same but for case, or
+  for how an accent is typed. That takes the library's `unicode.name_key` on trust. The Turkish ı and
+  İ, and that other names are accepted, are only tested.
 - A lift matches the nearest bin that's within `--tolerance` and has its tag, if it read one, with
   the lower id winning a tie. It's flagged only if there's no such bin. That goes for both commands.
 - A customer's overages are their matched lifts minus their paid lifts, or none if that's negative.

@@ -2,7 +2,10 @@
 import csv
 import unicode
 import ./lifts { Lift, LiftId }
-import ./schedule { Bin, BinId, Coordinate, Position, Reading, Schedule }
+import ./names
+import ./schedule {
+  Bin, BinId, Coordinate, Customer, Position, Reading, Schedule, has_one_spelling_each,
+}
 
 type CustomerCell = Text where not unicode.trim(it).is_empty(), "can't be blank"
 
@@ -23,13 +26,15 @@ data LiftRow is csv.Csv {
   tag: Text,
 }
 
-pub type Repeated = bin_id(BinId) | tag(Text)
+pub type Repeated = bin_id(BinId) | tag(Text) | name(Bin, Bin)
 
 pub Repeated is Shown {
   fn text(self) -> Text {
     match self {
       :bin_id(id) => "bin {id} is listed twice"
       :tag(tag) => "two bins have the tag {tag}"
+      :name(one, other) => "one customer is spelled \"{one.customer}\" for bin {one.id}"
+        + " and \"{other.customer}\" for bin {other.id}"
     }
   }
 }
@@ -61,7 +66,39 @@ pub fn parse_schedule(text: Str) -> Schedule {
     tags.add(tag)
   }
 
+  check_spellings(bins)
   Schedule(bins)
+}
+
+fn check_spellings(bins: [Bin]) {
+  claim if succeeds { has_one_spelling_each(bins) }
+
+  var by_key = Map<Text, List<Customer>>()
+  for at, bin in bins {
+    invariant has_one_spelling_each(bins[..at])
+    invariant every done in bins[..at] {
+      by_key.get(names.rough_key(done.customer)) is some(kept) and kept.has(done.customer)
+    }
+
+    edit alike = by_key.get_or_insert(names.rough_key(bin.customer), [])
+    prove every done in bins[..at] {
+      if unicode.name_key(done.customer) == unicode.name_key(bin.customer) {
+        alike.has(done.customer)
+      }
+    }
+
+    for name in alike {
+      if name == bin.customer or not names.are_same(name, bin.customer) { continue }
+      first = bins.first_where(other => other.customer == name) else panic("a bin had this name")
+      fail Repeated.name(first, bin)
+    }
+
+    prove every name in alike {
+      if unicode.name_key(name) == unicode.name_key(bin.customer) { name == bin.customer }
+    }
+
+    alike.push_unique(bin.customer)
+  }
 }
 
 pub fn parse_lifts(text: Str) -> List<Lift> {
