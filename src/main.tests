@@ -1,5 +1,6 @@
 // These tests run the real main on a simulated machine, with the files of README.md's example.
 import codec
+import gzip
 import tasks
 import server/scenarios {
   Behavior, CommandResult, FakeResponse, PeerRequest, PeerResponse, Peers, checkpoint, main_host,
@@ -23,6 +24,7 @@ shared type Servers {
   charges: List<(Text, Text)> = [],
   is_overloaded: Bool = false,  // It bills each charge, but answers that it's busy for two hours.
   loses_answers: Bool = false,  // It bills each charge, and hangs up ten seconds later.
+  gzipped: Set<Text> = Set(),   // the lifts whose frames it compresses
 }
 
 Servers is Peers {
@@ -31,7 +33,8 @@ Servers is Peers {
     match (request.peer, request.route) {
       ("photos", ["GET", "lifts", lift, "frame"]) => {
         @photographed.add(lift)
-        FakeResponse { headers: [("content-type", "image/jpeg")], body: "frame of {lift}" }
+        frame = FakeResponse { headers: [("content-type", "image/jpeg")], body: "frame of {lift}" }
+        if @gzipped.has(lift) { compressed(frame) } else { frame }
       }
       ("billing", ["POST", "charges"]) => @charge(request)
       ("billing", ["GET", "charges", lift]) if @has_billed(lift) => FakeResponse {
@@ -39,6 +42,13 @@ Servers is Peers {
       }
       else => FakeResponse { status: 404 }
     }
+  }
+}
+
+fn compressed(plain: FakeResponse) -> FakeResponse {
+  FakeResponse {
+    headers: plain.headers + [("content-encoding", "gzip")],
+    binary_body: gzip.compress(plain.body),
   }
 }
 
@@ -65,6 +75,7 @@ fn Servers.charge(edit self, request: PeerRequest) -> FakeResponse {
 
 fn Servers.set_overloaded(edit self, is_overloaded: Bool) { @is_overloaded = is_overloaded }
 fn Servers.lose_answers(edit self, loses_answers: Bool) { @loses_answers = loses_answers }
+fn Servers.gzip_frames(edit self, lift_ids: [Text]) { @gzipped = Set.of(lift_ids) }
 fn Servers.has_billed(self, lift: Str) -> Bool { @charges.any(((billed, _)) => billed == lift) }
 fn receipt(lift: Str) -> Text { "\{\"lift_id\":\"{lift}\"\}" }
 
@@ -407,6 +418,18 @@ test "a photo or a charge that's refused doesn't hold up the next lift" {
     set_call(each(:photo, :charge), :status(each(400, 403, 404, 410, 413, 422)))
     run = run_command("{bill_command} --patience 1")
     expect run.stderr.ends_with("2 not_billed\n") and not run.stdout.contains("not tried")
+  })
+}
+
+test "a compressed image is no photo, and doesn't hold up the next lift" {
+  with_tool(() => {
+    Peers.gzip_frames(["T7-103"])
+    run = run_command("{bill_command} --patience 1")
+    expect run.exit_code == 1 and Peers.charges == [("T7-105", "garage")]
+    expect run.stdout.contains("\nT7-103,1,bakery,not_billed,no photo: the image came compressed\n")
+
+    Peers.gzip_frames([])
+    expect_a_retry_to_finish()
   })
 }
 
