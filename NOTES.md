@@ -28,6 +28,7 @@
 6. No overage is dropped in silence: it's billed, or the run says that it wasn't and why.
 7. A run never counts lifts that are 24 hours or more apart against one schedule.
 8. Nobody is charged because their name was typed in two cases.
+9. A charge's photo is never one that's still packed for transfer.
 
 ## Other rules
 - A customer's paid lifts are the sum over all of their bins, so a skipped bin covers an extra lift
@@ -54,5 +55,6 @@
 - A second run on the same ledger is refused while the first is going.
 - `--rate` counts within one run, so a run that starts as another ends can double it for a second.
 - For `--patience`, a failure is a call that ends with no whole answer, a 429 or a 5xx, or a charge
-  or look-up that's left in doubt. A missing photo or a refused charge isn't one, and only a billed
-  charge starts the count again. To get past lifts that fail in every run, raise `--patience`.
+  or look-up that's left in doubt. A missing or compressed photo isn't one, nor is a refused charge,
+  and only a billed charge starts the count again. To get past lifts that fail in every run, raise
+  `--patience`.

@@ -73,6 +73,9 @@ billing server sets the price. It has to bill once for each key, and remember a 
 hour. Each lift is looked up before it's charged for. A call is tried up to three times, for 30
 seconds each.
 
+An image with any `Content-Encoding` but `identity` counts as no photo. No charge is sent for that
+lift, and its detail is `no photo: the image came compressed`.
+
 ## If the ledger is lost
 A new or empty folder, an older backup or a deleted entry gets nothing billed twice, since the
 billing server is asked about each overage. If it has a charge that the ledger lacks, the lift is
@@ -122,7 +125,7 @@ its way. The model assumes that:
   back. A machine that falls asleep after an attempt has started, but before it has left, breaks this.
 
 Only tested: reading the files, each request's path and body (so that a photo or a look-up is for the
-right lift), the time limits, the ledger's file names, contents and lock, the report's text, which
+right lift), that a compressed image is no photo, the time limits, the ledger's file names, contents and lock, the report's text, which
 statuses need no attention, that good input is accepted, and that an overage does get billed when the
 servers work. `--rate` and `--patience` are proved to reach the code that uses them, and obeying them
 is only tested. The whole program is tested against simulated servers with the faults above and two

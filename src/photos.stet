@@ -33,7 +33,7 @@ pub PhotoServer is Photos {
   }
 }
 
-// A sign-in page or half a picture would settle no dispute, so neither counts as a photo.
+// A sign-in page, gzip data or half a picture would settle no dispute, so none counts as a photo.
 fn read_photo(response: web.Response) -> Photos.fetch {
   claim if result is :found(photo) {
     response.status == 200
@@ -48,6 +48,7 @@ fn read_photo(response: web.Response) -> Photos.fetch {
 
   media_type = (response.header("content-type") else "").cut(';').0.trim().lower_ascii()
   if not media_type.starts_with("image/") { return :unavailable("the answer isn't an image") }
+  if is_encoded(response.headers) { return :unavailable("the image came compressed") }
   if response.truncated or response.maybe_truncated {
     return :unavailable("the image came without a length, so it may be cut short")
   }
@@ -55,4 +56,12 @@ fn read_photo(response: web.Response) -> Photos.fetch {
   if response.body.is_empty() { return :unavailable("the image is empty") }
 
   :found(Photo { media_type, bytes: response.body })
+}
+
+// The header is a list, and may be repeated. `get` and `all` would skip a value that isn't UTF-8.
+fn is_encoded(headers: web.Headers) -> Bool {
+  headers.raw().any(((name, value)) => {
+    name.equals_no_case_ascii("content-encoding")
+      and value.split(',').any(coding => coding.trim().lower_ascii() is not "" | "identity")
+  })
 }
