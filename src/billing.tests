@@ -1,4 +1,5 @@
 import client
+import codec
 import fake_net
 import ./scripted { Exchange, Reply, against, response }
 
@@ -32,6 +33,22 @@ test "a charge carries its photo, and has the same key at every attempt" {
         + `"photo_type":"image/jpeg","photo":"ZnJhbWU="}`
     )
   }
+}
+
+test "any charge and any photo reach the server unchanged" (charge: Charge, photo: Photo) {
+  provider = server(10)
+  exchange = against([:status(422)], () => with Billing = provider {
+    Billing.submit(charge, photo, new_deadline())
+  })
+
+  [request] = exchange.requests else panic("a refused charge is sent once")
+  sent = json.parse(request.message.cut_text("\r\n\r\n").1 else "")
+  expect sent.at("lift_id").text() == charge.lift_id
+  expect sent.at("customer").text() == charge.customer
+  expect sent.at("bin_id").json() == "{charge.bin_id}"
+  expect sent.at("time").text() == "{charge.time}"
+  expect sent.at("photo_type").text() == photo.media_type
+  expect sent.at("photo").text() == codec.base64(photo.bytes)
 }
 
 test "a charge that certainly wasn't made is refused or unreachable" {

@@ -22,6 +22,7 @@ shared type Servers {
   photographed: Set<Text> = Set(),
   keys: Map<Text, Moment> = Map(),  // Each key is forgotten an hour after its first use.
   charges: List<(Text, Text)> = [],
+  bodies: List<Text> = [],      // of every charge that arrived, including repeats
   is_overloaded: Bool = false,  // It bills each charge, but answers that it's busy for two hours.
   loses_answers: Bool = false,  // It bills each charge, and hangs up ten seconds later.
   gzipped: Set<Text> = Set(),   // the lifts whose frames it compresses
@@ -53,6 +54,7 @@ fn compressed(plain: FakeResponse) -> FakeResponse {
 }
 
 fn Servers.charge(edit self, request: PeerRequest) -> FakeResponse {
+  @bodies.push(request.body)
   lift = request.text_at("lift_id")
   expect @photographed.has(lift) and request.text_at("photo") == codec.base64("frame of {lift}")
 
@@ -337,6 +339,33 @@ test "the overages are billed, and a second run sends nothing" {
       == "binlift: 5 lifts, 2 paid, 1 flagged, 2 already_billed\n"
     expect since.outgoing_calls("POST").is_empty() and since.outgoing_calls("GET").is_empty()
     expect_a_retry_to_finish()
+  })
+}
+
+test "a charge has its lift's id, customer, bin and time, exactly as the files do" {
+  with_tool(() => {
+    write_rows("schedule.csv", bin_header, [
+      `11,"McKay's Cafe, No. 2",E201,0,0,1`,
+      `12,"McKay's Café, No. 2",E202,2000,0,1`,
+    ])
+    write_rows("lifts.csv", lift_header, [
+      "T7-b_1,2027-01-04T06:00:00Z,2000,0,E202",
+      "T7-b_2,2027-01-04T07:02:00.25+01:00,2000,0,E202",
+    ])
+    preview = run_command("preview schedule.csv lifts.csv")
+    expect preview.exit_code == 0 and preview.stdout == """
+      lift_id,bin_id,customer,status,detail
+      T7-b_1,12,"McKay's Café, No. 2",paid,
+      T7-b_2,12,"McKay's Café, No. 2",overage,
+
+      """
+
+    for _ in 0..2 { expect run_command(bill_command).exit_code == 0 }
+    expect Peers.bodies == [
+      `{"lift_id":"T7-b_2","customer":"McKay's Café, No. 2","bin_id":12,`
+        + `"time":"2027-01-04T06:02:00.250Z","photo_type":"image/jpeg",`
+        + `"photo":"ZnJhbWUgb2YgVDctYl8y"}`,
+    ]
   })
 }
 
