@@ -28,7 +28,8 @@
 6. No overage is dropped in silence: it's billed, or the run says that it wasn't and why.
 7. A run never counts lifts that are 24 hours or more apart against one schedule.
 8. Nobody is charged because their name was typed in two cases.
-9. A charge's photo is never one that's still packed for transfer.
+9. A charge carries its lift's own customer, bin and time unchanged, and a photo that isn't still
+   packed for transfer. The customer is named exactly as in the schedule, once trimmed.
 
 ## Other rules
 - A customer's paid lifts are the sum over all of their bins, so a skipped bin covers an extra lift
@@ -39,6 +40,7 @@
   go by id. The report is in that order too.
 - A lift with no tag can match any bin, whether or not that bin has a tag.
 - Spaces around a cell are ignored, and so is the case of a tag.
+- A time is read to the microsecond, and is sent and shown in UTC.
 - An event that was uploaded twice counts once. Two different events with one id, a repeated bin id,
   a tag on two bins or any bad row stop the run before it sends anything.
 - A lift that was sent is never billed to anyone else, and nothing is ever refunded. If its customer,

@@ -100,6 +100,8 @@ Proved, for the bins and lifts as they were read from the files:
   No lift is an overage until their paid lifts are used up.
 - Only overages are submitted, each for the customer whose bin it matched.
 - A charge is submitted only after its lift's photo was fetched, and is passed on with that photo.
+- The JSON that's sent for a charge has its lift's id and time, its bin's id and customer, and its
+  photo, all unchanged. The names of its fields are only tested.
 - A charge is submitted only after a look-up said that the billing server had none, and after it was
   recorded in the ledger. The ledger had no entry for that lift, or the same charge as unconfirmed.
 - Every attempt at a charge has its lift's key, and starts within 15 minutes of the look-up, by the
@@ -124,10 +126,10 @@ its way. The model assumes that:
 - An attempt at a charge arrives within 45 minutes of its start, or never, and nobody sets the clock
   back. A machine that falls asleep after an attempt has started, but before it has left, breaks this.
 
-Only tested: reading the files, each request's path and body (so that a photo or a look-up is for the
-right lift), that a compressed image is no photo, the time limits, the ledger's file names, contents and lock, the report's text, which
-statuses need no attention, that good input is accepted, and that an overage does get billed when the
-servers work. `--rate` and `--patience` are proved to reach the code that uses them, and obeying them
-is only tested. The whole program is tested against simulated servers with the faults above and two
-runs at once, and by killing it during a day of 100,000 bins. It hasn't been run against a real photo
-or billing server.
+Only tested: reading the files, each request's path (so that a photo or a look-up is for the right
+lift), that a compressed image is no photo, the time limits, the ledger's file names, contents and
+lock, the report's text, which statuses need no attention, that good input is accepted, and that an
+overage does get billed when the servers work. `--rate` and `--patience` are proved to reach the
+code that uses them, and obeying them is only tested. The whole program is tested against simulated
+servers with the faults above and two runs at once, and by killing it during a day of 100,000 bins.
+It hasn't been run against a real photo or billing server.

@@ -85,6 +85,19 @@ pub BillingServer is Billing {
       client.retry is none and call.headers == [("idempotency-key", "overage-{charge.lift_id}")]
     }
 
+    // What leaves says just what the charge and its photo do.
+    claim before web.Client.send(_, _, call) {
+      any sent: NewCharge {
+        json.spells(call.body.data(), sent)
+          and sent.lift_id == charge.lift_id
+          and sent.customer == charge.customer
+          and sent.bin_id == charge.bin_id
+          and sent.time == charge.time
+          and sent.photo_type == photo.media_type
+          and sent.photo == photo.bytes
+      }
+    }
+
     // Each attempt has a check of the deadline to itself.
     claim before web.Client.send {
       web.Client.send.calls.size < has_passed.calls.size
