@@ -1,23 +1,5 @@
 # Notes
 
-## Open questions about the spec
-- **Who pays for a bin that isn't on the route?** The spec says that haulers charge for one, but it
-  counts overages from matched lifts, and an unmatched lift names no customer. So such a lift is
-  flagged and not billed. To bill it, list the bin in the schedule with 0 paid lifts.
-- **Does a tag beat a nearer bin?** The spec doesn't say what a tag does in a match. Here a lift that
-  read a tag can only match the bin with that tag, and still has to be within the tolerance.
-  Otherwise a drifting position would bill a neighbour for a bin that is known not to be theirs.
-- **Is the tolerance a distance or a squared distance?** Here it's a distance in centimetres, and a
-  lift is in range if dx² + dy² ≤ tolerance².
-- **What do the two servers' APIs look like?** The spec gives none, so README.md defines them. Check
-  them against the real servers, above all that the billing server honours `Idempotency-Key`,
-  and that its token may look up a charge. Nothing is billed without that.
-- **What should a correction do to a day that's already billed?** Today a customer can end up with
-  more charges than overages. If a corrected time swaps their paid lift and their overage, the new
-  overage is billed, and the old charge is reported for review. If a billed lift is taken out of the
-  uploads, its charge stays, and isn't reported at all. The alternative is to hold a customer's new
-  charges until their reviews are cleared, which needs a way to clear one and a date for each day.
-
 ## Rules that must always hold
 1. A lift counts against at most one bin: the nearest that qualifies, and the lower id in a tie.
 2. A lift never counts against a bin that is beyond the tolerance, or whose tag isn't the one read.
@@ -32,6 +14,13 @@
    packed for transfer. The customer is named exactly as in the schedule, once trimmed.
 
 ## Other rules
+- An off-route lift is flagged and isn't billed. To bill it, list its bin with 0 paid lifts.
+- A tag that was read beats a nearer bin: the lift can only match the bin with that tag, which still
+  has to be within the tolerance.
+- The tolerance is a distance in centimetres, so a lift is in range if dx² + dy² ≤ tolerance².
+- The two servers are as README.md describes them.
+- When a billed day is corrected, its new overages are billed, and its old charges come up for
+  review. So a customer can have more charges than overages, until the office refunds them.
 - A customer's paid lifts are the sum over all of their bins, so a skipped bin covers an extra lift
   of another.
 - Case is Unicode's, in which ß is ss, so "Weiß" and "Weiss" can't be on one schedule. The Turkish

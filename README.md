@@ -55,7 +55,7 @@ The report goes to standard output, and its summary to standard error.
 | `billed`, `already_billed` | It was billed by this run, or by an earlier one |
 | `not_billed` | It's an overage that hasn't been billed. Run again |
 | `unconfirmed` | It may have been billed. Run again to find out and finish |
-| `review` | It was sent earlier, and the input no longer supports that charge. Correct it by hand on the billing server |
+| `review` | It was sent earlier, and the input no longer supports that charge. The office has to [refund it](#correcting-a-billed-day) |
 | `ledger_failed` | Its ledger entry couldn't be read or written. Mend that, or delete a damaged entry, and run again |
 
 The exit code is 1 if any lift has one of the last four statuses, 2 if the run couldn't start and
@@ -75,6 +75,13 @@ seconds each.
 
 An image with any `Content-Encoding` but `identity` counts as no photo. No charge is sent for that
 lift, and its detail is `no photo: the image came compressed`.
+
+## Correcting a billed day
+Correct the files, and run `bill` again. Any new overages are billed, and each old charge that the
+input no longer supports comes up for `review`. **The office has to refund those** on the billing
+server, since `binlift` never does.
+
+Taking a billed lift out of the uploads neither undoes its charge nor reports it.
 
 ## If the ledger is lost
 A new or empty folder, an older backup or a deleted entry gets nothing billed twice, since the

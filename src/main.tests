@@ -564,6 +564,27 @@ test "a charge that the corrected schedule doesn't support is reported" {
   })
 }
 
+test "a correction bills the new overage, and reports the old charge only while its lift is there" {
+  with_tool(() => {
+    expect_a_retry_to_finish()
+
+    // The bakery's paid lift and its overage change places.
+    write_file("lifts.csv", example_lifts.replace("T06:00:00Z", "T06:03:00Z"))
+    corrected = run_command(bill_command)
+    expect corrected.exit_code == 1 and corrected.stdout.contains("\nT7-103,1,bakery,review,")
+    expect corrected.stdout.contains("\nT7-101,1,bakery,billed,\n")
+
+    write_file("lifts.csv", lift_header)
+    since = checkpoint()
+    expect run_command(bill_command) == CommandResult {
+      stdout: "lift_id,bin_id,customer,status,detail\n",
+      stderr: "binlift: 0 lifts\n",
+    }
+
+    expect since.outgoing_calls("POST").is_empty() and Peers.charges.size == 3
+  })
+}
+
 test "a run whose report can't be written exits with 3, and its charges aren't repeated" {
   with_tool(() => {
     run = start_command(each("preview schedule.csv lifts.csv", bill_command))
