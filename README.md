@@ -79,7 +79,7 @@ lift, and its detail is `no photo: the image came compressed`.
 ## Correcting a billed day
 Correct the files, and run `bill` again. Any new overages are billed, and each old charge that the
 input no longer supports comes up for `review`. **The office has to refund those** on the billing
-server, since `binlift` never does.
+server, since `binlift` never does. If the detail says `may have been billed`, first check that it was.
 
 Taking a billed lift out of the uploads neither undoes its charge nor reports it.
 
