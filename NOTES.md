@@ -1,20 +1,34 @@
 # Notes
 
+## Open questions
+- A spreadsheet may rewrite an id that looks like a number, such as 007 or one of 12 digits. The
+  worksheet prints ids as the report does, so the office has to import those columns as text. Should
+  it put a `'` before such ids instead? The decisions are already read with or without one.
+- A lift that was billed, and is then counted for another customer, is never sent again. So once
+  it's marked `refunded`, nobody pays for it and it needs no attention. Is that what the office wants?
+
 ## Rules that must always hold
-1. A lift counts against at most one bin: the nearest that qualifies, and the lower id in a tie.
-2. A lift never counts against a bin that is beyond the tolerance, or whose tag isn't the one read.
-3. A customer's overages are their matched lifts minus their paid lifts, and never fewer than none.
+1. A lift counts against at most one bin: the one that a `count` decision names, or else the nearest
+   that qualifies, and the lower id in a tie. A void lift counts against none.
+2. Without a `count` decision, a lift never counts against a bin that is beyond the tolerance, or
+   whose tag isn't the one read.
+3. A customer's overages, held ones included, are the lifts that count for them minus their paid
+   lifts, and never fewer than none.
 4. Nobody is charged for a lift until its photo has been fetched, and the charge carries that photo.
-5. No lift is billed twice, however often the run is retried, wherever it was cut off, and whatever
-   has happened to the ledger.
+5. No lift is billed twice, however often the run is retried, wherever it was cut off, whatever
+   the office has decided, and whatever has happened to the ledger.
 6. No overage is dropped in silence: it's billed, or the run says that it wasn't and why.
 7. A run never counts lifts that are 24 hours or more apart against one schedule.
 8. Nobody is charged because their name was typed in two cases.
 9. A charge carries its lift's own customer, bin and time unchanged, and a photo that isn't still
    packed for transfer. The customer is named exactly as in the schedule, once trimmed.
+10. No charge is sent for a held or void lift, even if the run is cut off and then rerun without
+    `--decisions`.
+11. A run that exits with 2 has sent nothing, and leaves the ledger unchanged.
 
 ## Other rules
-- An off-route lift is flagged and isn't billed. To bill it, list its bin with 0 paid lifts.
+- An off-route lift is flagged and isn't billed. To bill it, list its bin with 0 paid lifts, or
+  count it against a scheduled bin.
 - A tag that was read beats a nearer bin: the lift can only match the bin with that tag, which still
   has to be within the tolerance.
 - The tolerance is a distance in centimetres, so a lift is in range if dx² + dy² ≤ tolerance².
@@ -33,17 +47,29 @@
 - An event that was uploaded twice counts once. Two different events with one id, a repeated bin id,
   a tag on two bins or any bad row stop the run before it sends anything.
 - A lift that was sent is never billed to anyone else, and nothing is ever refunded. If its customer,
-  bin, time or verdict has changed, each run that has the lift in its uploads reports it for review,
-  even once it's been corrected by hand, and still bills the other lifts.
+  bin, time or verdict has changed, each run that has the lift in its uploads reports it for review
+  until it's marked `refunded`, and still bills the other lifts.
 - A charge that the billing server refused the first time leaves no trace, so it can be billed to
   another customer once the schedule is corrected. That takes a 4xx other than 409, or no connection,
   at every attempt. Any 5xx leaves the charge unconfirmed, even one that asks for a wait.
 - If a run is held up for 15 minutes in the middle of an overage, as when the machine sleeps, it
   leaves that overage for the next run.
-- In the report, a cell that a spreadsheet would run as a formula gets a `'` in front.
+- In the report and the worksheet, a cell that a spreadsheet would run as a formula gets a `'` in
+  front. The decisions are read without it.
+- A bin's previous lift is the last one before it that the report shows with that bin. So a counted
+  lift is its new bin's, a void one is still its matched bin's, and a flagged one is no bin's.
+- A counted lift is never doubtful, but is held if it has an `earlier doubt`.
+- A void lift still counts toward the 24 hours.
+- A row of the decisions with no lift, decision or mark is skipped. Any other row has to name a lift
+  in the uploads, even if it's undecided. Its other columns needn't be UTF-8.
+- In the worksheet, a time has six decimals if it isn't a whole number of milliseconds.
 - Lift ids that differ only in case are different lifts. If the ledger's disk ignores case, whichever
   has no entry of its own is `ledger_failed`, and isn't billed.
 - A second run on the same ledger is refused while the first is going.
+- `bill` has started once its files, URLs and tokens are accepted and it has the ledger. With
+  `--decisions`, it then marks the ledger, even if it has nothing to bill. The mark covers every day.
+- If that mark can't be saved, nothing is sent. The exit code is 2 if the mark isn't there, and
+  otherwise every lift is `ledger_failed`.
 - `--rate` counts within one run, so a run that starts as another ends can double it for a second.
 - For `--patience`, a failure is a call that ends with no whole answer, a 429 or a 5xx, or a charge
   or look-up that's left in doubt. A missing or compressed photo isn't one, nor is a refused charge,
