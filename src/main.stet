@@ -9,13 +9,14 @@ import io
 import system
 import web
 import ./billing { Billing, BillingServer, RequestsPerSecond }
+import ./decisions { Decisions }
 import ./input
 import ./ledger { Ledger, LedgerFolder }
 import ./lifts { Lift }
 import ./photos { PhotoServer, Photos }
 import ./reconcile { Finding }
 import ./report { Line }
-import ./schedule { Tolerance }
+import ./schedule { Bin, Tolerance }
 import ./settle
 
 // Every charge and ledger entry goes through `settle_all`, so its claims cover the whole program.
@@ -37,7 +38,7 @@ claim before report.to_csv(lines) {
 }
 
 // Each option reaches the code that obeys it, whichever command is run.
-claim before reconcile.reconcile(_, _, tolerance) {
+claim before reconcile.reconcile(_, _, tolerance, _) {
   any cli.read<Options> returned options { tolerance == options.tolerance }
 }
 
@@ -56,6 +57,7 @@ claim before settle.settle_all(_, patience) {
 // Matches lifts against the day's scheduled bins, and bills the overages.
 data Options {
   tolerance: Tolerance = 500,  // how far from a bin a lift may be, in centimetres
+  decisions: cli.File?,  // the office's decisions; doubtful overages are held until it has one
   command: Command,
 }
 
@@ -71,7 +73,9 @@ data BillOptions {
 
 type Uploads = List<cli.File> where it.size > 0
 
-Options is cli.Cli { tolerance as "--tolerance CM", command as "COMMAND" }
+Options is cli.Cli {
+  tolerance as "--tolerance CM", decisions as "--decisions FILE", command as "COMMAND"
+}
 
 BillOptions is cli.Cli {
   ledger as "--ledger FOLDER", rate as "--rate N", patience as "--patience N"
@@ -84,7 +88,15 @@ fn read_text(file: cli.File) -> Text {
   io.read_text(file.path()) catch e { fail CannotStart { message: e.unquoted() } }
 }
 
-fn read_findings(schedule_file: cli.File, uploads: Uploads, tolerance: Tolerance) -> List<Finding> {
+// A spreadsheet may save the office's remarks in its own encoding. The cells that matter are ASCII.
+fn read_decisions(file: cli.File, bins: [Bin], uploaded: [Lift]) -> Decisions {
+  bytes = io.read(file.path()) catch e { fail CannotStart { message: e.unquoted() } }
+  decisions.parse(bytes.utf8_lossy(), bins, uploaded) catch e {
+    fail CannotStart { message: "{file.path().display()}: {e}" }
+  }
+}
+
+fn read_findings(schedule_file: cli.File, uploads: Uploads, options: Options) -> List<Finding> {
   // Each lift of each upload has exactly one finding, earliest first, and there are no others.
   claim if succeeds { input.parse_lifts.calls.size == uploads.size }
   claim if succeeds {
@@ -111,7 +123,7 @@ fn read_findings(schedule_file: cli.File, uploads: Uploads, tolerance: Tolerance
     last reconcile.reconcile returned findings and findings == result
   }
 
-  claim before reconcile.reconcile(day, _, _) {
+  claim before reconcile.reconcile(day, _, _, _) {
     any input.parse_schedule returned parsed { parsed.bins == day.bins }
   }
 
@@ -152,7 +164,8 @@ fn read_findings(schedule_file: cli.File, uploads: Uploads, tolerance: Tolerance
     fail CannotStart { message: "the lifts are 24 hours or more apart, from {ends.join(" to ")}" }
   }
 
-  reconcile.reconcile(day, ordered, tolerance)
+  decided = options.decisions.map(file => read_decisions(file, day.bins, ordered))
+  reconcile.reconcile(day, ordered, options.tolerance, decided)
 }
 
 fn connect(rate: RequestsPerSecond) -> (PhotoServer, BillingServer) {
@@ -181,11 +194,11 @@ fn bill(findings: [Finding], options: BillOptions) -> List<Line> {
 fn run(options: Options) -> List<Line> {
   match options.command {
     :preview(schedule_file, uploads) => {
-      findings = read_findings(schedule_file, uploads, options.tolerance)
+      findings = read_findings(schedule_file, uploads, options)
       findings.map(finding => Line { finding, outcome: report.unbilled(finding) })
     }
     :bill(schedule_file, uploads, bill_options) =>
-      bill(read_findings(schedule_file, uploads, options.tolerance), bill_options)
+      bill(read_findings(schedule_file, uploads, options), bill_options)
   }
 }
 

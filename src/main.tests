@@ -624,3 +624,135 @@ test "two runs at once bill each overage once, whether or not they share a ledge
     expect_a_retry_to_finish()
   })
 }
+
+const decision_header = "lift_id,decision,bin_id,refunded\n"
+const decided_preview = "preview schedule.csv lifts.csv --decisions decisions.csv"
+const decided_bill = "{bill_command} --decisions decisions.csv"
+
+fn decide(rows: [Str]) { write_rows("decisions.csv", decision_header, rows) }
+
+// A day with an unread tag, a second shake and a bin that isn't on the schedule.
+fn write_doubtful_day() {
+  write_rows("schedule.csv", bin_header, [
+    "1,bakery,E201,0,0,1",
+    "2,florist,E202,150,0,1",
+    "3,garage,E203,4000,0,1",
+  ])
+  write_rows("lifts.csv", lift_header, [
+    "T7-101,2027-01-04T06:00:00Z,40,30,",
+    "T7-102,2027-01-04T06:01:00Z,0,0,E201",
+    "T7-103,2027-01-04T06:05:00Z,4000,0,E203",
+    "T7-104,2027-01-04T06:05:06Z,4010,10,e203",
+    "T7-105,2027-01-04T06:07:00Z,4000,0,E203",
+    "T7-106,2027-01-04T06:09:00Z,4600,800,F900",
+  ])
+}
+
+test "without the option, nothing is doubted" {
+  with_tool(() => {
+    write_doubtful_day()
+    expect run_command("preview schedule.csv lifts.csv") == CommandResult {
+      stdout: """
+        lift_id,bin_id,customer,status,detail
+        T7-101,1,bakery,paid,
+        T7-102,1,bakery,overage,
+        T7-103,3,garage,paid,
+        T7-104,3,garage,overage,
+        T7-105,3,garage,overage,
+        T7-106,,,flagged,the tag isn't on the schedule
+
+        """,
+      stderr: "binlift: 6 lifts, 2 paid, 1 flagged, 3 overage\n",
+    }
+  })
+}
+
+test "a counted lift goes to the bin that's named, and a void one to nobody" {
+  with_tool(() => {
+    write_doubtful_day()
+    write_file(
+      "decisions.csv",
+      """
+        lift_id,decision,bin_id,refunded,status,detail,time,tag,customer,distance_cm
+        T7-101,count,2,,paid,no tag,2027-01-04T06:00:00.000Z,,bakery,50
+        T7-102,,1,,held,earlier doubt,2027-01-04T06:01:00.000Z,E201,bakery,0
+        T7-104,Void,3,,held,repeat,2027-01-04T06:05:06.000Z,E203,garage,14
+        T7-106,COUNT,3,,flagged,the tag isn't on the schedule,2027-01-04T06:09:00.000Z,F900,garage,1000
+
+        """,
+    )
+    preview = run_command(decided_preview)
+    expect preview == CommandResult {
+      stdout: """
+        lift_id,bin_id,customer,status,detail
+        T7-101,2,florist,paid,
+        T7-102,1,bakery,paid,
+        T7-103,3,garage,paid,
+        T7-104,3,garage,void,
+        T7-105,3,garage,overage,
+        T7-106,3,garage,overage,
+
+        """,
+      stderr: "binlift: 6 lifts, 3 paid, 1 void, 2 overage\n",
+    }
+
+    since = checkpoint()
+    run = run_command(decided_bill)
+    expect run.exit_code == 0 and run.stdout == preview.stdout.replace(",overage,", ",billed,")
+    expect Peers.charges == [("T7-105", "garage"), ("T7-106", "garage")]
+    expect since.outgoing_calls("GET").all(call => not call.contains("T7-104"))
+  })
+}
+
+test "a counted lift isn't billed without its photo" {
+  with_tool(() => {
+    decide(["T7-103,void,,", "T7-104,count,3,", "T7-105,void,,"])
+    set_peer("photos", :status(404))
+    run = run_command(decided_bill)
+    expect run.exit_code == 1 and Peers.bodies.is_empty()
+    expect run.stdout.contains("\nT7-104,3,garage,not_billed,no photo: status 404\n")
+  })
+}
+
+test "a remark in the decisions needn't be UTF-8" {
+  with_tool(() => {
+    write_file("decisions.csv", concat([
+      "note,{decision_header}caf",
+      [u8(0xe9)],
+      ",T7-103,void,,\n",
+    ]))
+    expect run_command(decided_preview).stdout.contains("\nT7-103,1,bakery,void,\n")
+  })
+}
+
+test "bad decisions stop the run, and name the lift" {
+  with_tool(() => {
+    write_doubtful_day()
+    files = "schedule.csv lifts.csv --decisions decisions.csv"
+    expect_refusal(files, "decisions.csv: no such file or folder")
+
+    decide(["T7-104,void,,", "T7-106,count,4,"])
+    expect_refusal(
+      files,
+      `decisions.csv: lift "T7-106" is counted against bin "4", which isn't on the schedule`,
+    )
+
+    decide(["T7-104,void,,", "T7-140,void,,"])
+    expect_refusal(files, `decisions.csv: lift "T7-140" isn't in the uploads`)
+  })
+}
+
+test "a void lift counts toward the 24 hours too" {
+  with_tool(() => {
+    write_rows("lifts.csv", lift_header, [
+      "T7-101,2027-01-04T06:00:00Z,0,0,E201",
+      "T7-201,2027-01-05T06:00:00Z,0,0,E201",
+    ])
+    decide(["T7-201,void,,"])
+    expect_refusal(
+      "schedule.csv lifts.csv --decisions decisions.csv",
+      "the lifts are 24 hours or more apart, from T7-101 at 2027-01-04T06:00:00.000Z in lifts.csv"
+        + " to T7-201 at 2027-01-05T06:00:00.000Z in lifts.csv",
+    )
+  })
+}

@@ -1,4 +1,5 @@
 // Decides which of a day's lifts are paid for, which are overages, and which need a person's look.
+import ./decisions { Decision, Decisions, Ruling }
 import ./lifts { Lift, fits_in_a_day }
 import ./schedule { Bin, Customer, Schedule, Tolerance, is_best_match }
 
@@ -9,12 +10,14 @@ pub table Flag | reason: Str {
   too_far      | "the bin with this tag is beyond the tolerance"
 }
 
-pub type Verdict = paid(Bin) | overage(Bin) | flagged(Flag)
+// A void lift keeps any bin that it matched, but counts for nobody.
+pub type Verdict = paid(Bin) | overage(Bin) | void(Bin?) | flagged(Flag)
 pub data Finding { lift: Lift, verdict: Verdict }
 
 pub fn Verdict.bin(self) -> Bin? {
   match self {
     :paid(bin) | :overage(bin) => bin
+    :void(matched) => matched
     :flagged(_) => none
   }
 }
@@ -29,6 +32,29 @@ pub spec fn matched_lifts(findings: [Finding], customer: Text) -> Int {
 
 pub spec fn overages(findings: [Finding], customer: Text) -> Int {
   findings.count(each => each.verdict is :overage(bin) and bin.customer == customer)
+}
+
+pub spec fn decision_on(lift: Lift, decisions: Decisions?) -> Decision {
+  if decisions is some(all) and all.get(lift.id) is some(ruling) {
+    ruling.decision
+  } else {
+    :undecided
+  }
+}
+
+// A lift is void just if the office said so, and only a `count` sets the matching rules aside.
+pub spec fn is_placed_rightly(
+  finding: Finding,
+  bins: [Bin],
+  tolerance: Tolerance,
+  decisions: Decisions?,
+) -> Bool {
+  decision = decision_on(finding.lift, decisions)
+  (finding.verdict is :void(_)) == (decision is :void) and match decision {
+    :count(bin) => finding.verdict.bin() == bin
+    :undecided | :void =>
+      is_best_match(finding.verdict.bin(), bins, finding.lift.reading, tolerance)
+  }
 }
 
 // A customer's paid lifts are pooled over all of their bins.
@@ -52,16 +78,22 @@ fn flag_for(lift: Lift, scheduled_tags: Set<Text>) -> Flag {
   if scheduled_tags.has(tag) { :too_far } else { :unknown_tag }
 }
 
+fn ruling_on(lift: Lift, decisions: Decisions?) -> Ruling { decisions?.get(lift.id) else Ruling {} }
+
 // Gives each lift a verdict. The lifts that come first use up a customer's paid lifts, so a late
 // upload can add overages, but never takes back one that may already have been billed.
-pub fn reconcile(day: Schedule, lifts: [Lift], tolerance: Tolerance) -> List<Finding> {
+pub fn reconcile(
+  day: Schedule,
+  lifts: [Lift],
+  tolerance: Tolerance,
+  decisions: Decisions? = none,
+) -> List<Finding> {
   // A schedule has one day's paid lifts, so another day's lifts would be taken for overages.
   proved require fits_in_a_day(lifts)
 
   claim result.size == lifts.size
   claim every at, finding in result {
-    finding.lift == lifts[at]
-      and is_best_match(finding.verdict.bin(), day.bins, finding.lift.reading, tolerance)
+    finding.lift == lifts[at] and is_placed_rightly(finding, day.bins, tolerance, decisions)
   }
 
   claim every customer: Customer {
@@ -84,7 +116,10 @@ pub fn reconcile(day: Schedule, lifts: [Lift], tolerance: Tolerance) -> List<Fin
         == max(paid_lifts(day.bins, customer) - matched_lifts(findings, customer), 0)
     }
 
-    verdict: Verdict = match day.find_match(lift.reading, tolerance) {
+    decision = ruling_on(lift, decisions).decision
+    matched = if decision is :count(bin) { bin } else { day.find_match(lift.reading, tolerance) }
+    verdict: Verdict = match matched {
+      _ if decision is :void => :void(matched)
       none => :flagged(flag_for(lift, tags))
       some(bin) => if use_one(edit unused, bin.customer) { :paid(bin) } else { :overage(bin) }
     }

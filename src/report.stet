@@ -6,6 +6,7 @@ import ./reconcile { Finding }
 pub table Status | is_open: Bool {
   paid           | false
   flagged        | false
+  void           | false
   overage        | false  // Only a preview leaves a lift here.
   billed         | false
   already_billed | false
@@ -25,6 +26,7 @@ pub fn unbilled(finding: Finding) -> Outcome {
   match finding.verdict {
     :paid(_) => Outcome { status: :paid }
     :overage(_) => Outcome { status: :overage }
+    :void(_) => Outcome { status: :void }
     :flagged(flag) => Outcome { status: :flagged, detail: flag.reason }
   }
 }
