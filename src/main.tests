@@ -667,6 +667,68 @@ test "without the option, nothing is doubted" {
   })
 }
 
+test "a doubtful overage is held, as is one that an earlier doubt caused, and the rest are billed" {
+  with_tool(() => {
+    write_doubtful_day()
+    decide([])
+    preview = run_command(decided_preview)
+    expect preview == CommandResult {
+      exit_code: 1,
+      stdout: """
+        lift_id,bin_id,customer,status,detail
+        T7-101,1,bakery,paid,no tag
+        T7-102,1,bakery,held,earlier doubt
+        T7-103,3,garage,paid,
+        T7-104,3,garage,held,repeat
+        T7-105,3,garage,overage,
+        T7-106,,,flagged,the tag isn't on the schedule
+
+        """,
+      stderr: "binlift: 6 lifts, 2 paid, 1 flagged, 1 overage, 2 held\n",
+    }
+
+    since = checkpoint()
+    run = run_command(decided_bill)
+    expect run.exit_code == 1 and run.stdout == preview.stdout.replace(",overage,", ",billed,")
+    expect Peers.charges == [("T7-105", "garage")]
+    expect (since.outgoing_calls("GET") + since.outgoing_calls("POST")).size == 3
+
+    decide(["T7-101,count,1,", "T7-104,count,3,"])
+    expect run_command(decided_bill).exit_code == 0
+    expect Peers.charges[1..] == [("T7-102", "bakery"), ("T7-104", "garage")]
+  })
+}
+
+test "a repeat is up to 30 seconds after its own bin's last lift, even a void or counted one" {
+  with_tool(() => {
+    write_rows("schedule.csv", bin_header, ["1,bakery,E201,0,0,1", "2,bakery,E202,2000,0,0"])
+    write_rows("lifts.csv", lift_header, [
+      "A1,2027-01-04T06:00:00Z,0,0,E201",
+      "A2,2027-01-04T06:00:30Z,0,0,E201",
+      "A3,2027-01-04T06:01:00.001Z,0,0,E201",
+      "A4,2027-01-04T06:01:05Z,2000,0,E202",
+      "A5,2027-01-04T06:10:00Z,9000,0,E202",
+      "A6,2027-01-04T06:10:00Z,2000,0,E202",
+      "A7,2027-01-04T06:10:05Z,2000,0,",
+      "A8,2027-01-04T06:10:10Z,2000,0,E202",
+    ])
+    decide(["A1,void,,", "A5,count,2,", "A8,count,2,"])
+    preview = run_command(decided_preview)
+    expect preview.exit_code == 1 and preview.stdout == """
+      lift_id,bin_id,customer,status,detail
+      A1,1,bakery,void,
+      A2,1,bakery,paid,repeat
+      A3,1,bakery,held,earlier doubt
+      A4,2,bakery,overage,
+      A5,2,bakery,overage,
+      A6,2,bakery,held,repeat
+      A7,2,bakery,held,no tag
+      A8,2,bakery,overage,
+
+      """
+  })
+}
+
 test "a counted lift goes to the bin that's named, and a void one to nobody" {
   with_tool(() => {
     write_doubtful_day()

@@ -1,7 +1,7 @@
 // Decides which of a day's lifts are paid for, which are overages, and which need a person's look.
 import ./decisions { Decision, Decisions, Ruling }
 import ./lifts { Lift, fits_in_a_day }
-import ./schedule { Bin, Customer, Schedule, Tolerance, is_best_match }
+import ./schedule { Bin, BinId, Customer, Schedule, Tolerance, is_best_match }
 
 // Why a lift matched no bin.
 pub table Flag | reason: Str {
@@ -10,13 +10,20 @@ pub table Flag | reason: Str {
   too_far      | "the bin with this tag is beyond the tolerance"
 }
 
-// A void lift keeps any bin that it matched, but counts for nobody.
-pub type Verdict = paid(Bin) | overage(Bin) | void(Bin?) | flagged(Flag)
-pub data Finding { lift: Lift, verdict: Verdict }
+// Why a matched lift may not have been a real lift of its bin.
+pub table Doubt | reason: Str {
+  no_tag        | "no tag"
+  repeat        | "repeat"
+}
+
+// A held lift is an overage that waits for the office. A void lift keeps any bin that it matched,
+// but counts for nobody.
+pub type Verdict = paid(Bin) | overage(Bin) | held(Bin) | void(Bin?) | flagged(Flag)
+pub data Finding { lift: Lift, verdict: Verdict, doubt: Doubt? = none }
 
 pub fn Verdict.bin(self) -> Bin? {
   match self {
-    :paid(bin) | :overage(bin) => bin
+    :paid(bin) | :overage(bin) | :held(bin) => bin
     :void(matched) => matched
     :flagged(_) => none
   }
@@ -26,12 +33,20 @@ pub spec fn paid_lifts(bins: [Bin], customer: Text) -> Int {
   bins.sum(bin => if bin.customer == customer { Int(bin.paid_lifts) } else { 0 })
 }
 
+pub spec fn counts_for(finding: Finding, customer: Text) -> Bool {
+  finding.verdict is :paid(bin) | :overage(bin) | :held(bin) and bin.customer == customer
+}
+
 pub spec fn matched_lifts(findings: [Finding], customer: Text) -> Int {
-  findings.count(each => each.verdict is :paid(bin) | :overage(bin) and bin.customer == customer)
+  findings.count(each => counts_for(each, customer))
+}
+
+pub spec fn undoubted_lifts(findings: [Finding], customer: Text) -> Int {
+  findings.count(each => counts_for(each, customer) and each.doubt is none)
 }
 
 pub spec fn overages(findings: [Finding], customer: Text) -> Int {
-  findings.count(each => each.verdict is :overage(bin) and bin.customer == customer)
+  findings.count(each => each.verdict is :overage(bin) | :held(bin) and bin.customer == customer)
 }
 
 pub spec fn decision_on(lift: Lift, decisions: Decisions?) -> Decision {
@@ -57,6 +72,20 @@ pub spec fn is_placed_rightly(
   }
 }
 
+// The time of the last of these lifts that the report shows with this bin.
+pub spec fn last_lifted(findings: [Finding], bin: BinId) -> Moment? {
+  latest = findings.last() else return none
+  if latest.verdict.bin()?.id == bin { return latest.lift.time }
+  last_lifted(findings[..findings.size - 1], bin)
+}
+
+pub spec fn due_doubt(finding: Finding, earlier: [Finding], decisions: Decisions?) -> Doubt? {
+  if decisions is none or decision_on(finding.lift, decisions) is not :undecided { return none }
+  bin = try finding.verdict.bin()
+  if finding.lift.reading.tag is none { return :no_tag }
+  if finding.lift.time - (try last_lifted(earlier, bin.id)) <= 30s { :repeat } else { none }
+}
+
 // A customer's paid lifts are pooled over all of their bins.
 fn allowances(bins: [Bin]) -> Map<Customer, Int> {
   claim every customer: Customer { (result.get(customer) else 0) == paid_lifts(bins, customer) }
@@ -73,6 +102,24 @@ fn allowances(bins: [Bin]) -> Map<Customer, Int> {
   totals
 }
 
+// The paid lifts that customers have left. A doubtful lift takes one like any other, and then it's
+// `in_doubt` until an undoubted lift comes that would have had it.
+type Allowances { unused: Map<Customer, Int>, in_doubt: Map<Customer, Int> = Map() }
+
+fn Allowances.count(edit self, bin: Bin, is_doubtful: Bool) -> Verdict {
+  if use_one(edit @unused, bin.customer) {
+    if is_doubtful { @in_doubt.increment(bin.customer) }
+    return :paid(bin)
+  }
+
+  if is_doubtful or use_one(edit @in_doubt, bin.customer) { :held(bin) } else { :overage(bin) }
+}
+
+fn doubt_about(lift: Lift, previous: Moment?) -> Doubt? {
+  if lift.reading.tag is none { return :no_tag }
+  if previous is some(time) and lift.time - time <= 30s { :repeat } else { none }
+}
+
 fn flag_for(lift: Lift, scheduled_tags: Set<Text>) -> Flag {
   tag = lift.reading.tag else return :untagged
   if scheduled_tags.has(tag) { :too_far } else { :unknown_tag }
@@ -81,7 +128,8 @@ fn flag_for(lift: Lift, scheduled_tags: Set<Text>) -> Flag {
 fn ruling_on(lift: Lift, decisions: Decisions?) -> Ruling { decisions?.get(lift.id) else Ruling {} }
 
 // Gives each lift a verdict. The lifts that come first use up a customer's paid lifts, so a late
-// upload can add overages, but never takes back one that may already have been billed.
+// upload can add overages, but never takes back one that may already have been billed. Doubts are
+// looked for only if there are `decisions`, even empty ones.
 pub fn reconcile(
   day: Schedule,
   lifts: [Lift],
@@ -103,36 +151,55 @@ pub fn reconcile(
 
   // Nobody pays extra for a lift until they've had every lift that they paid for.
   claim every at, finding in result {
-    if finding.verdict is :overage(bin) {
+    if finding.verdict is :overage(bin) | :held(bin) {
       matched_lifts(result[..at], bin.customer) >= paid_lifts(day.bins, bin.customer)
     }
   }
 
+  claim every at, finding in result { finding.doubt == due_doubt(finding, result[..at], decisions) }
+
+  // An overage is held just if it's doubtful, or would be paid with the doubtful lifts left out.
+  claim every at, finding in result {
+    if finding.verdict is :overage(bin) | :held(bin) {
+      (finding.verdict is :held(_))
+        == (finding.doubt is not none
+          or undoubted_lifts(result[..at], bin.customer) < paid_lifts(day.bins, bin.customer))
+    }
+  }
+
   tags = Set.of(day.bins.filter_map(bin => bin.tag))
-  var unused = allowances(day.bins), findings = List<Finding>()
+  var left = Allowances { unused: allowances(day.bins) }
+  var lifted_at = Map<BinId, Moment>(), findings = List<Finding>()
   for lift in lifts {
     invariant every customer: Customer {
-      (unused.get(customer) else 0)
+      (left.unused.get(customer) else 0)
         == max(paid_lifts(day.bins, customer) - matched_lifts(findings, customer), 0)
     }
 
     decision = ruling_on(lift, decisions).decision
     matched = if decision is :count(bin) { bin } else { day.find_match(lift.reading, tolerance) }
+
+    var doubt: Doubt? = none
+    if decisions is not none and matched is some(bin) {
+      if decision is :undecided { doubt = doubt_about(lift, lifted_at.get(bin.id)) }
+      lifted_at[bin.id] = lift.time
+    }
+
     verdict: Verdict = match matched {
       _ if decision is :void => :void(matched)
       none => :flagged(flag_for(lift, tags))
-      some(bin) => if use_one(edit unused, bin.customer) { :paid(bin) } else { :overage(bin) }
+      some(bin) => left.count(bin, is_doubtful: doubt is not none)
     }
 
-    findings.push(Finding { lift, verdict })
+    findings.push(Finding { lift, verdict, doubt })
   }
 
   findings
 }
 
-// Returns false if the customer has no paid lifts left.
-fn use_one(edit unused: Map<Customer, Int>, customer: Customer) -> Bool {
-  edit left = unused.get(customer) else return false
+// Returns false if the customer has none left.
+fn use_one(edit counts: Map<Customer, Int>, customer: Customer) -> Bool {
+  edit left = counts.get(customer) else return false
   if left == 0 { return false }
   left -= 1
   true

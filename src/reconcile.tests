@@ -1,3 +1,4 @@
+import ./report
 import ./schedule { Position, Reading }
 
 // A crowded little map, where ties and shared customers are common.
@@ -88,4 +89,87 @@ test "a flag says why the lift matched no bin" {
   ])
   expect reconcile(day, far_lifts, 1).map(finding => finding.verdict)
     == [:flagged(:untagged), :flagged(:too_far), :flagged(:unknown_tag)]
+}
+
+// Steps on both sides of the 30 seconds, and two that add up to them.
+table Gap   | length: Duration {
+  same_time | 0s
+  short     | 15s
+  limit     | 30s
+  over      | 30s + 1us
+}
+
+type Choice = leave | leave_out | void | count(Few)
+data DecidedLift { lift: SampleLift, gap: Gap, choice: Choice }
+data Row { bin: Bin?, status: Text, doubt: Doubt? }
+
+fn Row.counts_for(self, customer: Str) -> Bool { @status != "void" and @bin?.customer == customer }
+
+// The ticket's words, done the slow way.
+fn model_rows(bins: [Bin], day_lifts: [Lift], decided: [Decision]) -> List<Row> {
+  var rows = List<Row>()
+  for at, lift in day_lifts {
+    shown = if decided[at] is :count(bin) { bin } else { model_match(bins, lift, 5) }
+    if decided[at] is :void or shown is none {
+      status = if decided[at] is :void { "void" } else { "flagged" }
+      rows.push(Row { bin: shown, status, doubt: none })
+      continue
+    }
+
+    previous = rows.find_last_where(row => row.bin == shown)
+    doubt: Doubt? = if decided[at] is not :undecided {
+      none
+    } else if lift.reading.tag is none {
+      :no_tag
+    } else if previous is some(index) and lift.time <= day_lifts[index].time + 30s {
+      :repeat
+    } else {
+      none
+    }
+
+    customer = shown?.customer else panic("it has a bin")
+    paid = bins.filter(bin => bin.customer == customer).sum(bin => Int(bin.paid_lifts))
+    earlier = rows.filter(row => row.counts_for(customer))
+    status = if earlier.size < paid {
+      "paid"
+    } else if doubt is not none or earlier.count(row => row.doubt is none) < paid {
+      "held"
+    } else {
+      "overage"
+    }
+
+    rows.push(Row { bin: shown, status, doubt })
+  }
+
+  rows
+}
+
+test "decisions, doubts and holds agree with a simple model" (
+  sample_bins: [SampleBin; 3],
+  samples: List<DecidedLift>,
+) {
+  bins = bins_of(sample_bins)
+  var day_lifts = lifts_of(samples.map(sample => sample.lift))
+  var time = Moment.epoch(), decided = List<Decision>(), rulings = Decisions()
+  for at, sample in samples {
+    time += sample.gap.length
+    day_lifts[at].time = time
+    decided.push(match sample.choice {
+      :leave | :leave_out => :undecided
+      :void => :void
+      :count(index) => :count(bins[index])
+    })
+
+    if sample.choice is not :leave_out {
+      rulings[day_lifts[at].id] = Ruling { decision: decided[at] }
+    }
+  }
+
+  rows = reconcile(Schedule(bins), day_lifts, 5, rulings).map(finding => Row {
+    bin: finding.verdict.bin(),
+    status: report.unbilled(finding).status.name,
+    doubt: finding.doubt,
+  })
+
+  expect rows == model_rows(bins, day_lifts, decided)
 }

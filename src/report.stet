@@ -2,7 +2,7 @@
 import csv
 import ./reconcile { Finding }
 
-// A status is open if someone has to run the reconciler again, or look into the charge.
+// A status is open if someone has to run the reconciler again, or look into the lift.
 pub table Status | is_open: Bool {
   paid           | false
   flagged        | false
@@ -10,6 +10,7 @@ pub table Status | is_open: Bool {
   overage        | false  // Only a preview leaves a lift here.
   billed         | false
   already_billed | false
+  held           | true
   not_billed     | true
   unconfirmed    | true
   review         | true
@@ -24,8 +25,9 @@ pub data Line { finding: Finding, outcome: Outcome }
 // The outcome of a lift that billing hasn't touched.
 pub fn unbilled(finding: Finding) -> Outcome {
   match finding.verdict {
-    :paid(_) => Outcome { status: :paid }
+    :paid(_) => Outcome { status: :paid, detail: finding.doubt?.reason else "" }
     :overage(_) => Outcome { status: :overage }
+    :held(_) => Outcome { status: :held, detail: finding.doubt?.reason else "earlier doubt" }
     :void(_) => Outcome { status: :void }
     :flagged(flag) => Outcome { status: :flagged, detail: flag.reason }
   }

@@ -152,7 +152,7 @@ fn take_turn(edit world: World, turn: Turn) -> Status {
   claim if turn.finding.lift.id == (old world).lift and (old world).is_ledger_intact {
     match result {
       :billed | :already_billed => world.times_billed == 1
-      :paid | :flagged | :void | :not_billed => not world.may_be_billed()
+      :paid | :flagged | :void | :held | :not_billed => not world.may_be_billed()
       :unconfirmed | :review | :ledger_failed => true
       :overage => false
     }

@@ -53,7 +53,7 @@ pub fn settle_all(findings: [Finding], patience: Patience) -> List<Line> {
 
   // An overage is either billed, or reported as open.
   claim every line in result {
-    if line.finding.verdict is :overage(_) {
+    if line.finding.verdict is :overage(_) | :held(_) {
       line.outcome.status.is_open or line.outcome.status is :billed | :already_billed
     }
   }
@@ -93,8 +93,13 @@ fn charge_for(finding: Finding) -> Charge? {
 }
 
 pub fn settle(finding: Finding, has_given_up: Bool) -> Outcome {
-  claim if succeeds and finding.verdict is :overage(_) {
+  claim if succeeds and finding.verdict is :overage(_) | :held(_) {
     result.status.is_open or result.status is :billed | :already_billed
+  }
+
+  // No server is called for a held or void lift, or any other that isn't to be billed.
+  claim if finding.verdict is not :overage(_) {
+    Billing.look_up never called and Photos.fetch never called and Billing.submit never called
   }
 
   claim Billing.submit.calls.size <= 1
@@ -122,7 +127,7 @@ pub fn settle(finding: Finding, has_given_up: Bool) -> Outcome {
     return if has_given_up { left_over(false, not_tried) } else { bill(charge, was_sent: false) }
   }
 
-  // The schedule or the uploads have changed since this lift was sent. It's not billed again.
+  // The input has changed since this lift was sent. It's not billed again.
   if due != entry.charge { return Outcome { status: :review, detail: describe(entry) } }
 
   match entry.state {
