@@ -61,6 +61,51 @@ pub fn LedgerFolder.open(folder: Path) -> LedgerFolder {
   LedgerFolder { folder, lock }
 }
 
+// Saving the mark failed partway. It may be there, and may not survive a power cut.
+pub data HalfMarked { message: Text }
+
+// Lets a run start. One that has decisions marks the ledger, and the mark keeps out every run that
+// has none, since that would bill the held and void lifts. This has to be a run's last check, as a
+// run that's refused mustn't leave a mark.
+pub fn LedgerFolder.admit(self, has_decisions: Bool) {
+  claim if succeeds and has_decisions { io.save(durable: true) returned _ }
+  claim if succeeds and not has_decisions { LedgerFolder.is_marked returned false }
+
+  // A refusal leaves the ledger as it was.
+  claim never uses files except [files.read, io.save]
+  claim if not has_decisions { io.save never called }
+  claim if fails LedgerError(_) {
+    io.save never called or last LedgerFolder.is_marked returned false
+  }
+
+  if not has_decisions {
+    if @is_marked() {
+      fail LedgerError { message: "this ledger has been used with --decisions, so it needs them" }
+    }
+
+    return
+  }
+
+  // A mark that's there is saved again, since its run may have been killed before it was synced.
+  io.save(
+    @mark_path(),
+    "`binlift bill` needs --decisions with this ledger. Keep this file.\n",
+  ) catch e {
+    is_unchanged = not (@is_marked() catch _ { true })
+    if is_unchanged { fail ledger_error(e) }
+    fail HalfMarked { message: ledger_error(e).message }
+  }
+}
+
+// No entry has this name, since they all end in .json.
+fn LedgerFolder.mark_path(self) -> Path { "{@folder}/needs-decisions.txt" }
+
+fn LedgerFolder.is_marked(self) -> Bool {
+  claim if succeeds { io.exists returned result }
+
+  io.exists(@mark_path()) catch e { fail ledger_error(e) }
+}
+
 fn ledger_error(e: io.Error) -> LedgerError { LedgerError { message: "ledger {e.unquoted()}" } }
 
 fn LedgerFolder.path(self, lift: LiftId) -> Path { "{@folder}/{lift}.json" }

@@ -67,3 +67,35 @@ test "only one run has the ledger at a time" {
   _ = take first
   with Ledger = LedgerFolder.open("ledger") { expect entry("L1") is none }
 }
+
+test "a ledger that has admitted decisions needs them from then on, even after a power cut" {
+  book = new_ledger()
+  for _ in 0..2 { book.admit(has_decisions: false) }
+  expect io.list_names("ledger").is_empty()
+
+  book.admit(has_decisions: true)
+  _ = take book
+  Disk.restart(each(0..10))
+  reopened = LedgerFolder.open("ledger")
+  expect reopened.admit(has_decisions: false) fails LedgerError { .. }
+  expect reopened.admit(has_decisions: true) succeeds
+}
+
+test "a refusal leaves the ledger empty, whichever step of the marking fails" {
+  book = new_ledger()
+  Fs.failing_changes = [each(0..8)]
+  book.admit(has_decisions: true) catch e {
+    if e is LedgerError(_) {
+      expect io.list_names("ledger").is_empty()
+      return
+    }
+  }
+
+  expect book.admit(has_decisions: false) fails LedgerError { .. }
+}
+
+test "a mark that can't be looked for isn't taken for no mark" {
+  book = new_ledger()
+  Fs.denied = ["ledger/needs-decisions.txt"]
+  expect book.admit(has_decisions: false) fails LedgerError { .. }
+}

@@ -11,20 +11,26 @@ import web
 import ./billing { Billing, BillingServer, RequestsPerSecond }
 import ./decisions { Decisions }
 import ./input
-import ./ledger { Ledger, LedgerFolder }
+import ./ledger { HalfMarked, Ledger, LedgerError, LedgerFolder }
 import ./lifts { Lift }
 import ./photos { PhotoServer, Photos }
 import ./reconcile { Finding }
-import ./report { Line }
+import ./report { Line, Outcome }
 import ./schedule { Bin, Tolerance }
 import ./settle
 
 // Every charge and ledger entry goes through `settle_all`, so its claims cover the whole program.
 claim never uses Billing except [settle.settle_all]
 claim never uses Ledger except [settle.settle_all]
-claim never uses files except [files.read, LedgerFolder.open, settle.settle_all]
+claim never uses files except [files.read, LedgerFolder.open, LedgerFolder.admit, settle.settle_all]
 claim never uses network except [connect, settle.settle_all]
 claim before settle.settle_all { settle.settle_all never called }
+
+// Nothing is billed until the ledger has let the run in, knowing whether it has decisions.
+claim before settle.settle_all {
+  last LedgerFolder.admit(_, has_decisions) returned _
+    and any cli.read<Options> returned options { has_decisions == (options.decisions is not none) }
+}
 
 // What's billed is the findings as they were read.
 claim before settle.settle_all(findings, _) {
@@ -174,13 +180,24 @@ fn connect(rate: RequestsPerSecond) -> (PhotoServer, BillingServer) {
   (PhotoServer(photo_api), BillingServer(billing_api, rate))
 }
 
-fn bill(findings: [Finding], options: BillOptions) -> List<Line> {
+fn bill(findings: [Finding], options: BillOptions, has_decisions: Bool) -> List<Line> {
   (photo_server, billing_server) = connect(options.rate) catch e {
     fail CannotStart { message: "{e}" }
   }
 
   book = LedgerFolder.open(options.ledger.path()) catch e {
     fail CannotStart { message: e.message }
+  }
+
+  book.admit(has_decisions) catch e {
+    match e {
+      LedgerError(refusal) => fail CannotStart { message: refusal.message }
+      // It isn't safe to bill, and it's too late to say that the ledger is unchanged.
+      HalfMarked(trouble) => return findings.map(finding => Line {
+        finding,
+        outcome: Outcome { status: :ledger_failed, detail: trouble.message },
+      })
+    }
   }
 
   // The pool is quiet because the report already says what went wrong with each call.
@@ -197,8 +214,10 @@ fn run(options: Options) -> List<Line> {
       findings = read_findings(schedule_file, uploads, options)
       findings.map(finding => Line { finding, outcome: report.unbilled(finding) })
     }
-    :bill(schedule_file, uploads, bill_options) =>
-      bill(read_findings(schedule_file, uploads, options), bill_options)
+    :bill(schedule_file, uploads, bill_options) => {
+      findings = read_findings(schedule_file, uploads, options)
+      bill(findings, bill_options, has_decisions: options.decisions is not none)
+    }
   }
 }
 
@@ -217,8 +236,11 @@ fn main() -> u8 {
     }
   }
 
-  // A run that couldn't start has sent nothing.
+  // A run that couldn't start has sent nothing, and wasn't let into the ledger.
   claim if run failed _ { result == 2 and settle.settle_all never called }
+  claim if result == 2 {
+    not LedgerFolder.admit returned _ and not LedgerFolder.admit failed HalfMarked(_)
+  }
 
   options = cli.read<Options>("binlift") catch e { return cli.report(e) }
   lines = run(options) catch e { return finish(2, e.message) }
