@@ -916,3 +916,35 @@ test "a run without decisions is refused during or after one with them" {
     }
   })
 }
+
+test "a day that was billed without decisions comes up for review until it's marked refunded" {
+  with_tool(() => {
+    write_doubtful_day()
+    expect run_command(bill_command).stderr.ends_with(", 3 billed\n")
+
+    since = checkpoint()
+    decide(["T7-104,void,,", "T7-105,count,1,"])
+    review = run_command(decided_bill)
+    expect review.exit_code == 1 and review.stdout == """
+      lift_id,bin_id,customer,status,detail
+      T7-101,1,bakery,paid,no tag
+      T7-102,1,bakery,review,was billed to bakery for bin 1 at 2027-01-04T06:01:00.000Z
+      T7-103,3,garage,paid,
+      T7-104,3,garage,review,was billed to garage for bin 3 at 2027-01-04T06:05:06.000Z
+      T7-105,1,bakery,review,was billed to garage for bin 3 at 2027-01-04T06:07:00.000Z
+      T7-106,,,flagged,the tag isn't on the schedule
+
+      """
+
+    decide(["T7-102,,,yes", "T7-103,,,yes", "T7-104,void,,yes", "T7-105,count,1,YES"])
+    expect run_command(decided_bill) == CommandResult {
+      stdout: review.stdout.replace(",review,", ",refunded,"),
+      stderr: "binlift: 6 lifts, 2 paid, 1 flagged, 3 refunded\n",
+    }
+
+    // Counting a lift against the bin that it was billed for upholds its charge.
+    decide(["T7-101,count,1,", "T7-104,count,3,"])
+    expect run_command(decided_bill).stderr.ends_with(", 3 already_billed\n")
+    expect since.outgoing_calls("GET").is_empty() and since.outgoing_calls("POST").is_empty()
+  })
+}

@@ -19,7 +19,7 @@ pub table Doubt | reason: Str {
 // A held lift is an overage that waits for the office. A void lift keeps any bin that it matched,
 // but counts for nobody.
 pub type Verdict = paid(Bin) | overage(Bin) | held(Bin) | void(Bin?) | flagged(Flag)
-pub data Finding { lift: Lift, verdict: Verdict, doubt: Doubt? = none }
+pub data Finding { lift: Lift, verdict: Verdict, doubt: Doubt? = none, is_refunded: Bool = false }
 
 pub fn Verdict.bin(self) -> Bin? {
   match self {
@@ -156,6 +156,10 @@ pub fn reconcile(
     }
   }
 
+  claim every finding in result {
+    finding.is_refunded == (decisions?.get(finding.lift.id)?.is_refunded == true)
+  }
+
   claim every at, finding in result { finding.doubt == due_doubt(finding, result[..at], decisions) }
 
   // An overage is held just if it's doubtful, or would be paid with the doubtful lifts left out.
@@ -176,7 +180,7 @@ pub fn reconcile(
         == max(paid_lifts(day.bins, customer) - matched_lifts(findings, customer), 0)
     }
 
-    decision = ruling_on(lift, decisions).decision
+    Ruling { decision, is_refunded } = ruling_on(lift, decisions)
     matched = if decision is :count(bin) { bin } else { day.find_match(lift.reading, tolerance) }
 
     var doubt: Doubt? = none
@@ -191,7 +195,7 @@ pub fn reconcile(
       some(bin) => left.count(bin, is_doubtful: doubt is not none)
     }
 
-    findings.push(Finding { lift, verdict, doubt })
+    findings.push(Finding { lift, verdict, doubt, is_refunded })
   }
 
   findings

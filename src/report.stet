@@ -10,6 +10,7 @@ pub table Status | is_open: Bool {
   overage        | false  // Only a preview leaves a lift here.
   billed         | false
   already_billed | false
+  refunded       | false
   held           | true
   not_billed     | true
   unconfirmed    | true

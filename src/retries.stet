@@ -153,7 +153,7 @@ fn take_turn(edit world: World, turn: Turn) -> Status {
     match result {
       :billed | :already_billed => world.times_billed == 1
       :paid | :flagged | :void | :held | :not_billed => not world.may_be_billed()
-      :unconfirmed | :review | :ledger_failed => true
+      :unconfirmed | :review | :refunded | :ledger_failed => true
       :overage => false
     }
   }

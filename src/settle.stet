@@ -4,7 +4,7 @@ import ./billing { Billing, Charge }
 import ./ledger { Entry, Ledger }
 import ./photos { Photos }
 import ./reconcile { Finding }
-import ./report { Line, Outcome }
+import ./report { Line, Outcome, Status }
 
 pub type Patience = Int where it >= 1
 
@@ -42,19 +42,15 @@ pub fn settle_all(findings: [Finding], patience: Patience) -> List<Line> {
 
   // Only an overage is charged for, and only to the customer whose bin it matched.
   claim before Billing.submit(charge, _, _) {
-    any finding in findings {
-      finding.verdict is :overage(bin)
-        and charge.lift_id == finding.lift.id
-        and charge.time == finding.lift.time
-        and charge.customer == bin.customer
-        and charge.bin_id == bin.id
-    }
+    any finding in findings { is_due(charge, finding) }
   }
 
-  // An overage is either billed, or reported as open.
+  // An overage is either billed, reported as open, or one that the office has refunded.
   claim every line in result {
     if line.finding.verdict is :overage(_) | :held(_) {
-      line.outcome.status.is_open or line.outcome.status is :billed | :already_billed
+      line.outcome.status.is_open
+        or line.outcome.status is :billed | :already_billed
+        or (line.outcome.status is :refunded and line.finding.is_refunded)
     }
   }
 
@@ -92,9 +88,30 @@ fn charge_for(finding: Finding) -> Charge? {
   }
 }
 
+spec fn is_due(charge: Charge, finding: Finding) -> Bool {
+  finding.verdict is :overage(bin)
+    and charge.lift_id == finding.lift.id
+    and charge.time == finding.lift.time
+    and charge.customer == bin.customer
+    and charge.bin_id == bin.id
+}
+
 pub fn settle(finding: Finding, has_given_up: Bool) -> Outcome {
   claim if succeeds and finding.verdict is :overage(_) | :held(_) {
-    result.status.is_open or result.status is :billed | :already_billed
+    result.status.is_open or result.status is :billed | :already_billed | :refunded
+  }
+
+  // A lift that was sent and is no longer due is never sent again. Only such a lift is `refunded`,
+  // and only if the office has marked it.
+  claim if succeeds {
+    last ledger.entry(lift) returned found
+      and lift == finding.lift.id
+      and if found is some(entry) and not is_due(entry.charge, finding) {
+        result.status == if finding.is_refunded { :refunded } else { :review }
+          and Billing.submit never called
+      } else {
+        result.status is not :review | :refunded
+      }
   }
 
   // No server is called for a held or void lift, or any other that isn't to be billed.
@@ -128,7 +145,10 @@ pub fn settle(finding: Finding, has_given_up: Bool) -> Outcome {
   }
 
   // The input has changed since this lift was sent. It's not billed again.
-  if due != entry.charge { return Outcome { status: :review, detail: describe(entry) } }
+  if due != entry.charge {
+    status: Status = if finding.is_refunded { :refunded } else { :review }
+    return Outcome { status, detail: describe(entry) }
+  }
 
   match entry.state {
     :billed => Outcome { status: :already_billed }

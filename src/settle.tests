@@ -3,7 +3,6 @@ import system { FakeDisk }
 import ./ledger { Ledger, LedgerFolder }
 import ./lifts { Lift, LiftId }
 import ./photos { Photo }
-import ./report { Status }
 import ./schedule { Bin, Customer, Position, Reading }
 
 shared type Camera {}
@@ -106,6 +105,45 @@ test "a lift that was sent isn't billed again when its verdict changes" {
   _ = run([overage("a", "ann")])
   expect run([each(overage("a", "bob"), flagged("a"))]) == [:review]
   expect Billing.submit.calls.size == 1
+}
+
+test "a sent lift that's now held or void is for review, or refunded if marked, and calls nobody" {
+  Billing.submit.answer_next(each(:accepted, :unconfirmed("timed out")))
+  _ = run([overage("a")])
+
+  bin = overage("a").verdict.bin() else panic("an overage has a bin")
+  verdict = each<reconcile.Verdict>(
+    :held(bin),
+    :void(bin),
+    :void(none),
+    :paid(bin),
+    :overage(Bin { ..bin, id: 8 }),
+  )
+  changed = Finding { ..overage("a"), verdict }
+  review = outcomes([changed])[0]
+  expect review.status == :review
+  expect outcomes([Finding { ..changed, is_refunded: true }])
+    == [Outcome { status: :refunded, detail: review.detail }]
+  expect Billing.look_up.calls.size == 1 and Photos.fetch.calls.size == 1
+  expect Billing.submit.calls.size == 1
+}
+
+test "a refunded mark changes no other status" {
+  bin = overage("a").verdict.bin() else panic("an overage has a bin")
+  findings = [
+    overage("a"),
+    overage("b"),
+    flagged("c"),
+    Finding { ..overage("d"), verdict: :paid(bin) },
+    Finding { ..overage("e"), verdict: :held(bin) },
+    Finding { ..overage("f"), verdict: :void(bin) },
+  ].map(finding => Finding { ..finding, is_refunded: true })
+
+  Photos.fetch.answer_next(:unavailable("status 404"))
+  Billing.submit.answer_next(:unconfirmed("timed out"))
+  expect run(findings) == [:not_billed, :unconfirmed, :flagged, :paid, :held, :void]
+  expect run(findings[..2]) == [:billed, :billed]
+  expect run(findings[..2]) == [:already_billed, :already_billed]
 }
 
 test "the calls stop after outages in a row, but the report is still true" {
