@@ -1,4 +1,5 @@
 // binlift preview SCHEDULE LIFTS...
+// binlift worksheet SCHEDULE LIFTS...
 // binlift bill SCHEDULE LIFTS... --ledger FOLDER
 //
 // Matches the trucks' lifts against the day's schedule, and bills the overages. PHOTO_URL and
@@ -16,8 +17,9 @@ import ./lifts { Lift }
 import ./photos { PhotoServer, Photos }
 import ./reconcile { Finding }
 import ./report { Line, Outcome }
-import ./schedule { Bin, Tolerance }
+import ./schedule { Bin, Schedule, Tolerance }
 import ./settle
+import ./worksheet
 
 // Every charge and ledger entry goes through `settle_all`, so its claims cover the whole program.
 claim never uses Billing except [settle.settle_all]
@@ -34,12 +36,12 @@ claim before settle.settle_all {
 
 // What's billed is the findings as they were read.
 claim before settle.settle_all(findings, _) {
-  any read_findings returned found { findings == found }
+  any read_findings returned found { findings == found.findings }
 }
 
 // The report has a line for each finding, with the outcome that billing gave it.
 claim before report.to_csv(lines) {
-  any read_findings returned found { lines.map(line => line.finding) == found }
+  any read_findings returned found { lines.map(line => line.finding) == found.findings }
     and every settle.settle_all returned settled { lines == settled }
 }
 
@@ -68,7 +70,8 @@ data Options {
 }
 
 type Command =
-  | preview(schedule: cli.File, lifts: Uploads)            // show the overages, and bill nothing
+  | preview(schedule: cli.File, lifts: Uploads)  // show the overages, and bill nothing
+  | worksheet(schedule: cli.File, lifts: Uploads)  // list the lifts for the office to rule on
   | bill(schedule: cli.File, lifts: Uploads, BillOptions)  // bill the overages
 
 data BillOptions {
@@ -102,31 +105,33 @@ fn read_decisions(file: cli.File, bins: [Bin], uploaded: [Lift]) -> Decisions {
   }
 }
 
-fn read_findings(schedule_file: cli.File, uploads: Uploads, options: Options) -> List<Finding> {
+data Reconciled { day: Schedule, findings: List<Finding> }
+
+fn read_findings(schedule_file: cli.File, uploads: Uploads, options: Options) -> Reconciled {
   // Each lift of each upload has exactly one finding, earliest first, and there are no others.
   claim if succeeds { input.parse_lifts.calls.size == uploads.size }
   claim if succeeds {
     every input.parse_lifts returned parsed {
       every lift in parsed {
-        any finding in result { finding.lift == lift }
+        any finding in result.findings { finding.lift == lift }
       }
     }
   }
 
   claim if succeeds {
-    every finding in result {
+    every finding in result.findings {
       any input.parse_lifts returned parsed { parsed.has(finding.lift) }
     }
   }
 
   claim if succeeds {
-    ordered = result.map(finding => finding.lift)
+    ordered = result.findings.map(finding => finding.lift)
     lifts.has_distinct_ids(ordered) and lifts.is_earliest_first(ordered)
   }
 
   // The verdicts are `reconcile`'s, for the schedule that was read.
   claim if succeeds {
-    last reconcile.reconcile returned findings and findings == result
+    last reconcile.reconcile returned findings and findings == result.findings
   }
 
   claim before reconcile.reconcile(day, _, _, _) {
@@ -170,8 +175,14 @@ fn read_findings(schedule_file: cli.File, uploads: Uploads, options: Options) ->
     fail CannotStart { message: "the lifts are 24 hours or more apart, from {ends.join(" to ")}" }
   }
 
-  decided = options.decisions.map(file => read_decisions(file, day.bins, ordered))
-  reconcile.reconcile(day, ordered, options.tolerance, decided)
+  decided: Decisions? = match options.decisions {
+    some(file) => read_decisions(file, day.bins, ordered)
+    none if options.command is :worksheet(_, _) => Decisions()  // It always looks for doubts.
+    none => none
+  }
+
+  findings = reconcile.reconcile(day, ordered, options.tolerance, decided)
+  Reconciled { day, findings }
 }
 
 fn connect(rate: RequestsPerSecond) -> (PhotoServer, BillingServer) {
@@ -208,15 +219,27 @@ fn bill(findings: [Finding], options: BillOptions, has_decisions: Bool) -> List<
   }
 }
 
-fn run(options: Options) -> List<Line> {
+fn preview(findings: [Finding]) -> List<Line> {
+  findings.map(finding => Line { finding, outcome: report.unbilled(finding) })
+}
+
+// What a command prints, and the lines that its summary and exit code go by.
+data Output { text: Text, lines: List<Line> }
+
+fn run(options: Options) -> Output {
   match options.command {
     :preview(schedule_file, uploads) => {
-      findings = read_findings(schedule_file, uploads, options)
-      findings.map(finding => Line { finding, outcome: report.unbilled(finding) })
+      lines = preview(read_findings(schedule_file, uploads, options).findings)
+      Output { text: report.to_csv(lines), lines }
+    }
+    :worksheet(schedule_file, uploads) => {
+      Reconciled { day, findings } = read_findings(schedule_file, uploads, options)
+      Output { text: worksheet.to_csv(day, findings), lines: preview(findings) }
     }
     :bill(schedule_file, uploads, bill_options) => {
-      findings = read_findings(schedule_file, uploads, options)
-      bill(findings, bill_options, has_decisions: options.decisions is not none)
+      findings = read_findings(schedule_file, uploads, options).findings
+      lines = bill(findings, bill_options, has_decisions: options.decisions is not none)
+      Output { text: report.to_csv(lines), lines }
     }
   }
 }
@@ -227,12 +250,15 @@ fn finish(exit_code: u8, message: Str) -> u8 {
 
 fn main() -> u8 {
   // A run that got started always writes a report, and the exit code says how it went.
-  claim after run returned lines {
+  claim after run(given) returned output {
     if io.write_stdout failed _ {
       result == 3
     } else {
       io.write_stdout returned _
-        and result == if lines.any(line => line.outcome.status.is_open) { 1 } else { 0 }
+        and result == match given.command {
+          :worksheet(_, _) => 0
+          else => if output.lines.any(line => line.outcome.status.is_open) { 1 } else { 0 }
+        }
     }
   }
 
@@ -243,11 +269,12 @@ fn main() -> u8 {
   }
 
   options = cli.read<Options>("binlift") catch e { return cli.report(e) }
-  lines = run(options) catch e { return finish(2, e.message) }
-  io.write_stdout(report.to_csv(lines)) catch e {
+  output = run(options) catch e { return finish(2, e.message) }
+  io.write_stdout(output.text) catch e {
     return finish(3, "the report is incomplete: {e.unquoted()}")
   }
 
-  is_open = lines.any(line => line.outcome.status.is_open)
-  finish(if is_open { 1 } else { 0 }, report.summary(lines))
+  is_open = options.command is not :worksheet(_, _)
+    and output.lines.any(line => line.outcome.status.is_open)
+  finish(if is_open { 1 } else { 0 }, report.summary(output.lines))
 }

@@ -120,10 +120,10 @@ fn write_overages(count: Int) {
 
 fn write_rows(file: Str, header: Str, rows: [Str]) { write_file(file, header + rows.join("\n")) }
 
-// Both commands stop with this message and no report. They send nothing and record nothing.
+// Every command stops with this message and no report. They send nothing and record nothing.
 fn expect_refusal(files: Str, message: Str) {
   since = checkpoint()
-  for command in ["preview", "bill --ledger ledger"] {
+  for command in ["preview", "worksheet", "bill --ledger ledger"] {
     expect run_command("{command} {files}")
       == CommandResult { exit_code: 2, stderr: "binlift: {message}\n" }
   }
@@ -192,7 +192,7 @@ test "bad input is refused with the reason, and no report" {
     write_file("clash.csv", "{lift_header}T7-101,2027-01-07T05:00:00Z,400,0,E202\n")
     write_file("twice.csv", example_schedule.replace("2,florist", "1,florist"))
     write_file("bad.csv", "{lift_header}T8-1,2027-01-07T05:00:00Z,east,0,\n")
-    command = each("preview", "bill --ledger ledger")
+    command = each("preview", "worksheet", "bill --ledger ledger")
     for (files, message) in [
       ("none.csv lifts.csv", "none.csv: no such file or folder"),
       ("twice.csv lifts.csv", "twice.csv: bin 1 is listed twice"),
@@ -587,7 +587,9 @@ test "a correction bills the new overage, and reports the old charge only while 
 
 test "a run whose report can't be written exits with 3, and its charges aren't repeated" {
   with_tool(() => {
-    run = start_command(each("preview schedule.csv lifts.csv", bill_command))
+    run = start_command(
+      each("preview schedule.csv lifts.csv", "worksheet schedule.csv lifts.csv", bill_command)
+    )
     run.close_output()
     expect run.wait_for_exit(1m) == 3
     expect run.stderr().starts_with("binlift: the report is incomplete: ")
@@ -946,5 +948,66 @@ test "a day that was billed without decisions comes up for review until it's mar
     decide(["T7-101,count,1,", "T7-104,count,3,"])
     expect run_command(decided_bill).stderr.ends_with(", 3 already_billed\n")
     expect since.outgoing_calls("GET").is_empty() and since.outgoing_calls("POST").is_empty()
+  })
+}
+
+// The worksheet is this, and so is the one that it gives when it's passed back. Nobody is called.
+fn expect_worksheet(options: Str, decisions_option: Str, expected: Str) {
+  since = checkpoint()
+  first = run_command("worksheet schedule.csv lifts.csv {options} {decisions_option}")
+  expect first.exit_code == 0 and first.stdout == expected
+
+  write_file("sheet.csv", first.stdout)
+  expect run_command("worksheet schedule.csv lifts.csv {options} --decisions sheet.csv") == first
+  expect since.outgoing_calls("GET").is_empty() and since.outgoing_calls("POST").is_empty()
+}
+
+test "a worksheet looks for doubts even with no decisions, and exits with 0" {
+  with_tool(() => {
+    write_doubtful_day()
+    expect_worksheet(
+      "",
+      "",
+      """
+        lift_id,decision,bin_id,refunded,status,detail,time,tag,customer,distance_cm
+        T7-101,,1,,paid,no tag,2027-01-04T06:00:00.000Z,,bakery,50
+        T7-102,,1,,held,earlier doubt,2027-01-04T06:01:00.000Z,E201,bakery,0
+        T7-104,,3,,held,repeat,2027-01-04T06:05:06.000Z,E203,garage,14
+        T7-106,,3,,flagged,the tag isn't on the schedule,2027-01-04T06:09:00.000Z,F900,garage,1000
+
+        """,
+    )
+  })
+}
+
+test "a worksheet carries the decisions over, and gives each lift a bin" {
+  with_tool(() => {
+    write_rows("schedule.csv", bin_header, ["10,bakery,E210,0,0,1", "9,florist,E209,2000,0,1"])
+    write_rows("lifts.csv", lift_header, [
+      "B1,2027-01-04T06:00:00Z,0,0,",
+      "B2,2027-01-04T06:02:00Z,1000,0,",
+      "B3,2027-01-04T06:04:00Z,1,70,E209",
+      "B4,2027-01-04T07:06:00.25+01:00,2000,0,E209",
+      "B5,2027-01-04T06:08:00Z,-90000,0,",
+      "B6,2027-01-04T06:10:00Z,0,300,E210",
+    ])
+    write_rows("decisions.csv", "note,refunded,bin_id,decision,lift_id\n", [
+      "billed in error,Yes,10,,B4",
+      "test lift at the depot,,none,VOID,B5",
+      "see the photo,yes,9,count,B6",
+    ])
+    expect_worksheet(
+      "--tolerance 100",
+      "--decisions decisions.csv",
+      """
+        lift_id,decision,bin_id,refunded,status,detail,time,tag,customer,distance_cm
+        B2,,9,,flagged,no tag was read and no bin is near,2027-01-04T06:02:00.000Z,,florist,1000
+        B3,,9,,flagged,the bin with this tag is beyond the tolerance,2027-01-04T06:04:00.000Z,E209,florist,2000
+        B4,,9,yes,paid,,2027-01-04T06:06:00.250Z,E209,florist,0
+        B5,void,10,,void,,2027-01-04T06:08:00.000Z,,bakery,90000
+        B6,count,9,yes,overage,,2027-01-04T06:10:00.000Z,E210,florist,2022
+
+        """,
+    )
   })
 }

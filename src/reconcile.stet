@@ -19,7 +19,14 @@ pub table Doubt | reason: Str {
 // A held lift is an overage that waits for the office. A void lift keeps any bin that it matched,
 // but counts for nobody.
 pub type Verdict = paid(Bin) | overage(Bin) | held(Bin) | void(Bin?) | flagged(Flag)
-pub data Finding { lift: Lift, verdict: Verdict, doubt: Doubt? = none, is_refunded: Bool = false }
+
+pub data Finding {
+  lift: Lift,
+  verdict: Verdict,
+  doubt: Doubt? = none,
+  is_counted: Bool = false,
+  is_refunded: Bool = false,
+}
 
 pub fn Verdict.bin(self) -> Bin? {
   match self {
@@ -157,7 +164,8 @@ pub fn reconcile(
   }
 
   claim every finding in result {
-    finding.is_refunded == (decisions?.get(finding.lift.id)?.is_refunded == true)
+    finding.is_counted == (decision_on(finding.lift, decisions) is :count(_))
+      and finding.is_refunded == (decisions?.get(finding.lift.id)?.is_refunded == true)
   }
 
   claim every at, finding in result { finding.doubt == due_doubt(finding, result[..at], decisions) }
@@ -195,7 +203,7 @@ pub fn reconcile(
       some(bin) => left.count(bin, is_doubtful: doubt is not none)
     }
 
-    findings.push(Finding { lift, verdict, doubt, is_refunded })
+    findings.push(Finding { lift, verdict, doubt, is_counted: decision is :count(_), is_refunded })
   }
 
   findings

@@ -1,0 +1,74 @@
+// The sheet on which the office rules on a day's lifts. It can be passed back as the decisions.
+import csv
+import ./reconcile { Finding }
+import ./report
+import ./schedule { Bin, Customer, Reading, Schedule, squared_distance }
+
+pub spec fn has_held_lift(findings: [Finding], customer: Text) -> Bool {
+  any finding in findings { finding.verdict is :held(bin) and bin.customer == customer }
+}
+
+fn customers_with_holds(findings: [Finding]) -> Set<Customer> {
+  claim every customer: Customer { result.has(customer) == has_held_lift(findings, customer) }
+
+  var customers = Set<Customer>()
+  for finding in findings {
+    if finding.verdict is :held(bin) { customers.add(bin.customer) }
+  }
+
+  customers
+}
+
+// A doubtful lift that's paid is only worth a look if it may be why another is held.
+fn is_listed(finding: Finding, with_holds: Set<Customer>) -> Bool {
+  finding.is_counted or finding.is_refunded or match finding.verdict {
+    :flagged(_) | :held(_) | :void(_) => true
+    :paid(bin) | :overage(bin) => finding.doubt is not none and with_holds.has(bin.customer)
+  }
+}
+
+// The likeliest bin for a lift that has none of its own.
+fn suggest_bin(reading: Reading, day: Schedule, by_tag: Map<Text, Size>) -> Bin? {
+  if reading.tag is some(tag) and by_tag.get(tag) is some(at) { return day.bins[at] }
+  day.find_nearest(reading)
+}
+
+fn cells(finding: Finding, bin: Bin?) -> List<Text> {
+  lift = finding.lift
+  outcome = report.unbilled(finding)
+  [
+    lift.id,
+    if finding.verdict is :void(_) { "void" } else if finding.is_counted { "count" } else { "" },
+    bin.map(shown => "{shown.id}") else "",
+    if finding.is_refunded { "yes" } else { "" },
+    outcome.status.name,
+    outcome.detail,
+    "{lift.time}",
+    lift.reading.tag else "",
+    bin?.customer else "",
+    bin.map(shown => "{squared_distance(lift.reading.position, shown.position).isqrt()}") else "",
+  ]
+}
+
+const columns: List<Text> = [
+  "lift_id", "decision", "bin_id", "refunded", "status", "detail", "time", "tag", "customer",
+  "distance_cm",
+]
+
+pub fn to_csv(day: Schedule, findings: [Finding]) -> Text {
+  var by_tag = Map<Text, Size>()
+  for at, bin in day.bins {
+    if bin.tag is some(tag) { by_tag[tag] = at }
+  }
+
+  with_holds = customers_with_holds(findings)
+  var out = csv.Writer.for_people(',', line_ending: :lf)
+  out.write_row(columns)
+  for finding in findings {
+    if not is_listed(finding, with_holds) { continue }
+    bin = finding.verdict.bin() else suggest_bin(finding.lift.reading, day, by_tag)
+    out.write_row(cells(finding, bin))
+  }
+
+  out.take_text()
+}
