@@ -80,7 +80,7 @@ pub fn squared_distance(a: Position, b: Position) -> Int {
 }
 
 // Of the bins that qualify, the one with the lowest rank wins.
-fn Bin.rank(self, reading: Reading) -> (Int, BinId) {
+pub fn Bin.rank(self, reading: Reading) -> (Int, BinId) {
   (squared_distance(reading.position, @position), @id)
 }
 
@@ -121,35 +121,4 @@ pub fn Schedule.find_match(self, reading: Reading, tolerance: Tolerance) -> Bin?
   }
 
   @bins[try best]
-}
-
-// The nearest bin at any distance and with any tag. It's no match, and is only a hint to the
-// office.
-pub fn Schedule.find_nearest(self, reading: Reading) -> Bin? {
-  claim match result {
-    some(bin) => @bins.has(bin) and every other in @bins { is_as_good(bin, other, reading) }
-    none => @bins.is_empty()
-  }
-
-  if @bins.is_empty() { return none }
-
-  // The search goes east and then west, each time until x alone puts a bin behind the best.
-  middle = @bins.partition_point(bin => bin.position.x < reading.position.x)
-  var best = min(middle, @bins.size - 1)
-  for at in middle..@bins.size {
-    if @bins[at].is_out_of_reach(reading, @bins[best]) { break }
-    if @bins[at].rank(reading) < @bins[best].rank(reading) { best = at }
-  }
-
-  for at in reverse 0..middle {
-    if @bins[at].is_out_of_reach(reading, @bins[best]) { break }
-    if @bins[at].rank(reading) < @bins[best].rank(reading) { best = at }
-  }
-
-  @bins[best]
-}
-
-fn Bin.is_out_of_reach(self, reading: Reading, best: Bin) -> Bool {
-  dx = @position.x - reading.position.x
-  dx * dx > squared_distance(reading.position, best.position)
 }

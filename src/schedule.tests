@@ -31,26 +31,3 @@ test "opposite corners of the grid can be compared" {
   corner = Reading { position: Position { x: 0, y: 1_000_000_000 }, tag: none }
   expect schedule.find_match(corner, 1_000_000_000) is none
 }
-
-fn nearest_id(bins: [Bin], x: Coordinate, y: Coordinate) -> BinId? {
-  Schedule(bins).find_nearest(Reading { position: Position { x, y }, tag: "A" })?.id
-}
-
-test "the nearest bin may be at any distance, and the lower id wins a tie" {
-  expect nearest_id([], 0, 0) is none
-  expect nearest_id([bin_at(1, 1_000_000_000, 1_000_000_000)], -1_000_000_000, -1_000_000_000) == 1
-  expect nearest_id([bin_at(10, 0, 1000), bin_at(9, each(-1000, 1000), 0)], 0, 0) == 9
-}
-
-type Small = Int where -4 <= it <= 4
-
-test "the nearest bin is the one that a look at every bin finds" (
-  places: List<(Small, Small)>,
-  x: Small,
-  y: Small,
-) {
-  bins =
-    List.filled_by(places.size, at => bin_at(u64(places.size - at), places[at].0, places[at].1))
-  expect nearest_id(bins, x, y)
-    == bins.min_by(bin => ((bin.position.x - x).pow(2) + (bin.position.y - y).pow(2), bin.id))?.id
-}

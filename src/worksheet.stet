@@ -1,5 +1,6 @@
 // The sheet on which the office rules on a day's lifts. It can be passed back as the decisions.
 import csv
+import ./nearest { Area }
 import ./reconcile { Finding }
 import ./report
 import ./schedule { Bin, Customer, Reading, Schedule, squared_distance }
@@ -28,9 +29,9 @@ fn is_listed(finding: Finding, with_holds: Set<Customer>) -> Bool {
 }
 
 // The likeliest bin for a lift that has none of its own.
-fn suggest_bin(reading: Reading, day: Schedule, by_tag: Map<Text, Size>) -> Bin? {
+fn suggest_bin(reading: Reading, day: Schedule, by_tag: Map<Text, Size>, area: Area) -> Bin? {
   if reading.tag is some(tag) and by_tag.get(tag) is some(at) { return day.bins[at] }
-  day.find_nearest(reading)
+  area.find_nearest(reading)
 }
 
 fn cells(finding: Finding, bin: Bin?) -> List<Text> {
@@ -61,12 +62,13 @@ pub fn to_csv(day: Schedule, findings: [Finding]) -> Text {
     if bin.tag is some(tag) { by_tag[tag] = at }
   }
 
+  area = Area(day.bins)
   with_holds = customers_with_holds(findings)
   var out = csv.Writer.for_people(',', line_ending: :lf)
   out.write_row(columns)
   for finding in findings {
     if not is_listed(finding, with_holds) { continue }
-    bin = finding.verdict.bin() else suggest_bin(finding.lift.reading, day, by_tag)
+    bin = finding.verdict.bin() else suggest_bin(finding.lift.reading, day, by_tag, area)
     out.write_row(cells(finding, bin))
   }
 
