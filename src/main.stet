@@ -50,6 +50,18 @@ claim before reconcile.reconcile(_, _, tolerance, _) {
   any cli.read<Options> returned options { tolerance == options.tolerance }
 }
 
+claim before reconcile.reconcile(_, _, _, decided) {
+  any cli.read<Options> returned options {
+    if options.decisions is not none {
+      decided is some(given) and last decisions.parse returned read and identical(read, given)
+    } else if options.command is :worksheet(_, _) {
+      decided is some(given) and given.is_empty()
+    } else {
+      decided is none
+    }
+  }
+}
+
 claim before BillingServer.new(_, rate) {
   any cli.read<Options> returned options {
     options.command is :bill(_, _, given) and rate == given.rate
@@ -65,13 +77,13 @@ claim before settle.settle_all(_, patience) {
 // Matches lifts against the day's scheduled bins, and bills the overages.
 data Options {
   tolerance: Tolerance = 500,  // how far from a bin a lift may be, in centimetres
-  decisions: cli.File?,  // the office's decisions; doubtful overages are held until it has one
+  decisions: cli.File?,        // apply the office's decisions, and hold the overages left in doubt
   command: Command,
 }
 
 type Command =
-  | preview(schedule: cli.File, lifts: Uploads)  // show the overages, and bill nothing
-  | worksheet(schedule: cli.File, lifts: Uploads)  // list the lifts for the office to rule on
+  | preview(schedule: cli.File, lifts: Uploads)            // show the overages, and bill nothing
+  | worksheet(schedule: cli.File, lifts: Uploads)          // list the lifts to rule on
   | bill(schedule: cli.File, lifts: Uploads, BillOptions)  // bill the overages
 
 data BillOptions {
@@ -136,6 +148,7 @@ fn read_findings(schedule_file: cli.File, uploads: Uploads, options: Options) ->
 
   claim before reconcile.reconcile(day, _, _, _) {
     any input.parse_schedule returned parsed { parsed.bins == day.bins }
+      and every decisions.parse(_, bins, _) returned _ { bins == day.bins }
   }
 
   schedule_text = read_text(schedule_file)
@@ -227,6 +240,13 @@ fn preview(findings: [Finding]) -> List<Line> {
 data Output { text: Text, lines: List<Line> }
 
 fn run(options: Options) -> Output {
+  claim if succeeds and options.command is not :worksheet(_, _) {
+    last report.to_csv(lines) returned text and lines == result.lines and text == result.text
+  }
+
+  // Only `bill` calls a server or touches the ledger.
+  claim if options.command is not :bill(_, _, _) { bill never called }
+
   match options.command {
     :preview(schedule_file, uploads) => {
       lines = preview(read_findings(schedule_file, uploads, options).findings)

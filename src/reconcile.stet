@@ -135,8 +135,8 @@ fn flag_for(lift: Lift, scheduled_tags: Set<Text>) -> Flag {
 fn ruling_on(lift: Lift, decisions: Decisions?) -> Ruling { decisions?.get(lift.id) else Ruling {} }
 
 // Gives each lift a verdict. The lifts that come first use up a customer's paid lifts, so a late
-// upload can add overages, but never takes back one that may already have been billed. Doubts are
-// looked for only if there are `decisions`, even empty ones.
+// upload can add overages, but never takes back one that may already have been billed, though it
+// can put one in doubt. Doubts are looked for only if there are `decisions`, even empty ones.
 pub fn reconcile(
   day: Schedule,
   lifts: [Lift],
@@ -179,6 +179,22 @@ pub fn reconcile(
     }
   }
 
+  // With decisions, nobody is billed for a lift that the office voided, or on a guess at its bin.
+  claim every finding in result {
+    if decisions is not none and finding.verdict is :overage(bin) {
+      match decision_on(finding.lift, decisions) {
+        :undecided => bin.tag is not none and bin.tag == finding.lift.reading.tag
+        :count(named) => bin == named
+        :void => false
+      }
+    }
+  }
+
+  // Without them, nothing is held.
+  claim if decisions is none {
+    every finding in result { finding.verdict is not :held(_) }
+  }
+
   tags = Set.of(day.bins.filter_map(bin => bin.tag))
   var left = Allowances { unused: allowances(day.bins) }
   var lifted_at = Map<BinId, Moment>(), findings = List<Finding>()
@@ -186,6 +202,20 @@ pub fn reconcile(
     invariant every customer: Customer {
       (left.unused.get(customer) else 0)
         == max(paid_lifts(day.bins, customer) - matched_lifts(findings, customer), 0)
+    }
+
+    invariant every customer: Customer {
+      (left.in_doubt.get(customer) else 0) >= 0
+        and (left.unused.get(customer) else 0) + (left.in_doubt.get(customer) else 0)
+          == max(paid_lifts(day.bins, customer) - undoubted_lifts(findings, customer), 0)
+    }
+
+    invariant if decisions is not none {
+      every bin: BinId { lifted_at.get(bin) == last_lifted(findings, bin) }
+    }
+
+    invariant if decisions is none {
+      every customer: Customer { (left.in_doubt.get(customer) else 0) == 0 }
     }
 
     Ruling { decision, is_refunded } = ruling_on(lift, decisions)

@@ -57,6 +57,20 @@ const columns: List<Text> = [
 ]
 
 pub fn to_csv(day: Schedule, findings: [Finding]) -> Text {
+  // The office sees every lift that's waiting for it, and no ruling is left off the next sheet.
+  claim every finding in findings {
+    if finding.verdict is :flagged(_) | :held(_) | :void(_)
+        or finding.is_counted
+        or finding.is_refunded {
+      any cells(listed, _) returned _ { listed == finding }
+    }
+  }
+
+  // A `count` that's passed back names the same bin.
+  claim before cells(finding, shown) {
+    if finding.verdict.bin() is some(own) { shown == own }
+  }
+
   var by_tag = Map<Text, Size>()
   for at, bin in day.bins {
     if bin.tag is some(tag) { by_tag[tag] = at }
