@@ -1,5 +1,5 @@
 #!/usr/bin/env python3
-"""Bills a large day with the built program and real sockets, and kills it partway through."""
+"""Bills a large day with the built program and real sockets, kills it partway, and rules on it."""
 import base64
 import collections
 import contextlib
@@ -109,3 +109,41 @@ late = subprocess.run(command, env=env, capture_output=True, text=True, timeout=
 assert late.returncode == 1, late.stderr
 assert f"\n{TOO_LARGE},0,customer-0,not_billed," in late.stdout
 assert TOO_LARGE not in charges and charges["after-it"] == 1
+
+
+def run(*arguments):
+    result = subprocess.run(arguments, env=env, capture_output=True, text=True, timeout=120)
+    return result.returncode, list(csv.DictReader(io.StringIO(result.stdout)))
+
+
+# The office now rules on the day. A truck that lost its position has also uploaded a lift for each
+# bin, far to the south, where no order by x helps to find the nearest.
+with open("lost.csv", "w") as lost:
+    print("lift_id,time,x_cm,y_cm,tag", file=lost)
+    for n in range(BINS):
+        print(f"lost-{n},2027-01-07T11:00:00Z,{n % 300 * 800},-500000000,", file=lost)
+day = ["schedule.csv", "lifts.csv", "lost.csv"]
+code, sheet = run(env["PROGRAM"], "worksheet", *day)
+statuses = collections.Counter(row["status"] for row in sheet)
+assert code == 0 and statuses == {"flagged": BINS, "held": len(OVERAGES), "paid": len(OVERAGES)}
+
+for row in sheet:
+    if row["status"] == "flagged":
+        n = int(row["lift_id"].removeprefix("lost-"))
+        assert (row["bin_id"], row["distance_cm"]) == (str(n % 300), "500000000"), row
+        row["decision"] = "count" if n == 1 else "void"
+    elif row["status"] == "held":
+        row["refunded"] = "yes"
+with open("decisions.csv", "w", encoding="utf-8-sig", newline="") as decisions:
+    writer = csv.DictWriter(decisions, sheet[0].keys())
+    writer.writeheader()
+    writer.writerows(sheet)
+
+before = charges.copy()
+bill = [env["PROGRAM"], "bill", *day, "--ledger", "ledger"]
+code, report = run(*bill, "--decisions", "decisions.csv")
+statuses = collections.Counter(row["status"] for row in report)
+expected = {"paid": BINS, "refunded": len(OVERAGES), "void": BINS - 1, "billed": 1}
+assert code == 0 and statuses == expected, statuses
+assert run(*bill) == (2, [])
+assert charges - before == {"lost-1": 1}, charges - before
