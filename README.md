@@ -1,6 +1,7 @@
 # Bin Lift Reconciler
 `binlift` matches the trucks' lifts against the day's scheduled bins, flags those that match none,
-and bills each overage with its photo attached. Running it again bills no lift twice.
+and bills each overage with its photo attached. Running it again bills no lift twice. The office can
+[rule on doubtful lifts](#ruling-on-doubtful-lifts) before they're billed.
 
 ## Running it
 Build it with `stet release -o out/binlift`, and ship the whole of out/. A preview calls no server:
@@ -22,14 +23,15 @@ keep it, and use the same one for every run (see [If the ledger is lost](#if-the
     $ out/binlift bill example/schedule.csv example/lifts.csv --ledger ledger
 
 Name **all of the day's uploads, and no other day's**, since they all count against the one schedule.
-If the earliest and latest lifts are 24 hours or more apart, both commands refuse to run, and name
-those two lifts and their uploads. Flagged lifts count too, and a night shift may cross midnight.
+If the earliest and latest lifts are 24 hours or more apart, every command refuses to run, and names
+those two lifts and their uploads. Flagged and void lifts count too, and a shift may cross midnight.
 That's the only check: **a missing upload, or another day's that fits within 24 hours, goes
 unnoticed.** The first can hide overages, and the second can get paid lifts billed.
 
 | Option | Default | Meaning |
 |-|-|-|
 | `--tolerance CM` | 500 | How far from a bin a lift may be |
+| `--decisions FILE` | | Apply the office's decisions, and hold the overages that are left in doubt |
 | `--rate N` | 10 | The most requests a second to the billing server, retries included. An overage takes two |
 | `--patience N` | 5 | Stop calling once a server has failed for this many overages in a row |
 
@@ -40,7 +42,7 @@ grid such as UTM, up to a billion either way. A tag may be blank.
 - **An upload** has `lift_id`, `time` (RFC 3339), `x_cm`, `y_cm` and `tag`. An id is 1 to 200 letters,
   digits, `-` or `_`, and has to be unique across all trucks and days.
 
-Spell each customer's name one way. Both commands refuse a schedule with two names that, once
+Spell each customer's name one way. Every command refuses a schedule with two names that, once
 trimmed, differ only in case, or in whether an accented letter is one character or two. **Any other
 difference makes two customers,** who don't share paid lifts, as with "Cafe" and "Café".
 
@@ -51,15 +53,75 @@ The report goes to standard output, and its summary to standard error.
 |-|-|
 | `paid` | The lift is one that the customer has paid for |
 | `flagged` | It matches no bin, and isn't billed |
+| `void` | The office has ruled that it counts for nobody |
 | `overage` | In a preview, it's beyond the paid lifts. A preview doesn't read the ledger |
 | `billed`, `already_billed` | It was billed by this run, or by an earlier one |
+| `refunded` | It would be for `review`, but the office has marked it refunded |
+| `held` | It's an overage that's in doubt, and isn't billed until the office decides |
 | `not_billed` | It's an overage that hasn't been billed. Run again |
 | `unconfirmed` | It may have been billed. Run again to find out and finish |
 | `review` | It was sent earlier, and the input no longer supports that charge. The office has to [refund it](#correcting-a-billed-day) |
 | `ledger_failed` | Its ledger entry couldn't be read or written. Mend that, or delete a damaged entry, and run again |
 
-The exit code is 1 if any lift has one of the last four statuses, 2 if the run couldn't start and
-sent nothing, 3 if the report couldn't be written, and otherwise 0.
+The exit code is 1 if any lift has one of the last five statuses, 2 if the run couldn't start, 3 if
+the report couldn't be written, and otherwise 0. A run that exits with 2 has sent nothing, and leaves
+the ledger unchanged. `worksheet` exits with 0 even if lifts are held.
+
+## Ruling on doubtful lifts
+With `--decisions`, a matched lift that has no decision is doubtful if it read no tag (`no tag`), or
+else came at most 30 seconds after its bin's previous lift (`repeat`). An overage is `held` if it's
+doubtful, or if it would be paid with the doubtful lifts left out (`earlier doubt`). No server is
+called for a held or void lift, and the other overages are still billed.
+
+**A false overage can escape doubt.** A second shake that reads the tag and comes more than 30
+seconds later is billed, as is an overage that a wrong schedule causes. The worksheet doesn't list
+those, so look through the preview too, and add a row to void one.
+
+Each day has its own file of decisions. The routine is:
+
+1. Print the worksheet, which always looks for doubts and calls no server. It lists each lift that's
+   flagged, held, decided or marked refunded, and each doubtful lift of a customer with a held one.
+
+       $ out/binlift worksheet example/schedule.csv example/lifts.csv > decisions.csv
+       binlift: 5 lifts, 2 paid, 1 flagged, 1 overage, 1 held
+       $ cat decisions.csv
+       lift_id,decision,bin_id,refunded,status,detail,time,tag,customer,distance_cm
+       T7-103,,1,,held,no tag,2027-01-07T06:02:00.000Z,,bakery,200
+       T7-104,,3,,flagged,no tag was read and no bin is near,2027-01-07T06:20:00.000Z,,garage,5000
+
+   The bin is the lift's own, or else the one with its tag, or else the nearest at any distance.
+2. Fill it in with a spreadsheet, and save it as CSV with commas. If ids look like numbers, import
+   those columns as text, or the spreadsheet may rewrite them. Only the first four columns are read,
+   in any order, and their words may be in any case.
+
+   | Column | Value | Meaning |
+   |-|-|-|
+   | `decision` | `count` | The lift counts against `bin_id` (in digits), whatever its position or tag |
+   | `decision` | `void` | It counts for nobody |
+   | `decision` | blank | It's undecided, and changing its `bin_id` does nothing |
+   | `refunded` | `yes` or blank | Whether its [old charge](#correcting-a-billed-day) has been refunded |
+
+   Any other word, a `count` without a scheduled bin, or a lift that's listed twice or isn't in the
+   uploads stops the run with exit code 2.
+3. Preview the result, and bill it.
+
+       $ out/binlift preview example/schedule.csv example/lifts.csv --decisions decisions.csv
+       $ out/binlift bill example/schedule.csv example/lifts.csv --decisions decisions.csv --ledger ledger
+
+4. If lifts are still held, or an upload comes late, print a worksheet with your decisions carried
+   over, and go back to step 2. **Print it to another file,** since `>` would empty the old one first.
+
+       $ out/binlift worksheet example/schedule.csv example/lifts.csv --decisions decisions.csv > next.csv &&
+           mv next.csv decisions.csv
+
+Once `bill` has started with `--decisions`, **its ledger refuses every `bill` without the option,** for
+any day, so that a rerun can't bill a held or void lift. The file needs-decisions.txt in the ledger
+records that. It's saved once the input has been checked, and before any server is called. So if the
+very first such run is refused, or is cut off before then, the ledger doesn't ask for the option yet.
+
+**A deleted decision or a lost ledger goes unnoticed.** A lift whose row is gone is undecided again,
+so one that was void can be billed. A new ledger, or a backup from before the first decisions, accepts
+a `bill` without the option. So keep each day's decisions, as well as the ledger.
 
 ## The servers
 | Server | Request | Answer |
@@ -77,9 +139,15 @@ An image with any `Content-Encoding` but `identity` counts as no photo. No charg
 lift, and its detail is `no photo: the image came compressed`.
 
 ## Correcting a billed day
-Correct the files, and run `bill` again. Any new overages are billed, and each old charge that the
-input no longer supports comes up for `review`. **The office has to refund those** on the billing
-server, since `binlift` never does. If the detail says `may have been billed`, first check that it was.
+Correct the files or the decisions, and run `bill` again. Any new overages are billed, and each old
+charge that the input no longer supports comes up for `review`, as when its lift is now held, void or
+counted against another bin. That lift is never sent again, even for another customer. If a held
+lift's charge was right, settle the doubt with `count`, and it's `already_billed` again.
+
+**The office has to refund the others** on the billing server, since `binlift` never does. If the
+detail says `may have been billed`, first check that it was. Then put `yes` under `refunded`, which
+turns `review` into `refunded` and changes no other status. A worksheet doesn't read the ledger, so
+add a row for the lift if it has none.
 
 Taking a billed lift out of the uploads neither undoes its charge nor reports it.
 
@@ -90,10 +158,10 @@ billing server is asked about each overage. If it has a charge that the ledger l
 
 But only the ledger knows who was billed, and what's still unconfirmed. A lift that has lost its
 entry never comes up for `review`, and may have been billed even though it's reported as `paid`,
-`flagged` or `not_billed`. So if you correct such a day's input, check its charges by hand.
+`flagged`, `void`, `held` or `not_billed`. So if you correct such a day, check its charges by hand.
 
 ## What's proved, and what's only tested
-Proved, for the bins and lifts as they were read from the files:
+Proved, for the bins, lifts and decisions as they were read from the files:
 - Each uploaded lift gets exactly one verdict, however often it was uploaded. They're taken earliest
   first, and by id in a tie. Two different events with one id stop the run.
 - Lifts that are 24 hours or more apart are never counted against one schedule, and that check
@@ -102,10 +170,21 @@ Proved, for the bins and lifts as they were read from the files:
   for how an accent is typed. That takes the library's `unicode.name_key` on trust. The Turkish ı and
   İ, and that other names are accepted, are only tested.
 - A lift matches the nearest bin that's within `--tolerance` and has its tag, if it read one, with
-  the lower id winning a tie. It's flagged only if there's no such bin. That goes for both commands.
-- A customer's overages are their matched lifts minus their paid lifts, or none if that's negative.
-  No lift is an overage until their paid lifts are used up.
-- Only overages are submitted, each for the customer whose bin it matched.
+  the lower id winning a tie. It's flagged only if there's no such bin. That goes for every command,
+  except that a counted lift has the scheduled bin that the office named. A lift is void just if the
+  office said so.
+- A customer's overages, held ones included, are the lifts that count for them minus their paid
+  lifts, or none if that's negative. No lift is an overage until their paid lifts are used up.
+- Lifts are doubted and held just as [described above](#ruling-on-doubtful-lifts), with `--decisions`
+  or in a worksheet, and otherwise never. So with the option, a lift is only billed if it read its
+  bin's tag or the office counted it.
+- Only overages that aren't held are submitted, each for the customer whose bin it counts against.
+  No server is called for any other lift.
+- A run with `--decisions` calls no server until it has saved the ledger's mark to disk, and one
+  without calls none unless it has looked for the mark and found none. That both use the same file,
+  and that a run which exits with 2 leaves the ledger unchanged, are only tested.
+- A lift whose ledger entry is for a charge that's no longer due isn't sent. It's `refunded` if it's
+  marked so, and otherwise for `review`, and no other lift has those statuses.
 - A charge is submitted only after its lift's photo was fetched, and is passed on with that photo.
 - The JSON that's sent for a charge has its lift's id and time, its bin's id and customer, and its
   photo, all unchanged. The names of its fields are only tested.
@@ -114,18 +193,19 @@ Proved, for the bins and lifts as they were read from the files:
 - Every attempt at a charge has its lift's key, and starts within 15 minutes of the look-up, by the
   date. The charge counts as not made only if each attempt wasn't sent or got a 4xx other than 409,
   and as made only on a receipt that names the lift.
-- Every overage ends with a status that says it's billed, or with one that needs attention.
+- Every overage ends with a status that says it's billed, with one that needs attention, or as
+  `refunded`.
 - A run that got started exits with 3 if writing its report failed, and otherwise with 1 if a lift
-  needs attention, or 0. One that stops at its files, URLs, tokens or ledger folder exits with 2,
-  and has sent nothing.
+  needs attention, or 0. A worksheet that was written exits with 0. A run that stops at its files,
+  URLs, tokens or ledger folder exits with 2, and has sent nothing.
 
-**No lift is billed twice** is proved of the real billing code, run against a model of the ledger and
-the billing server (src/retries.stet). That covers any number of runs, with schedules that change,
-lost answers, late or repeated charges, forgotten keys, failed writes, kills, power cuts and a ledger
-that's lost or replaced. So is this, as long as every run uses the same ledger, nothing else changes
-it, and its disk keeps what has been synced: a lift reported as `billed` or `already_billed` has been
-billed once, and one reported as `paid`, `flagged` or `not_billed` hasn't been, and has no charge on
-its way. The model assumes that:
+**No lift is billed twice** is proved of the real billing code, run against a model of the ledger
+and the billing server (src/retries.stet). That covers any number of runs, with schedules and
+decisions that change, lost answers, late or repeated charges, forgotten keys, failed writes, kills,
+power cuts and a ledger that's lost or replaced. So is this, as long as every run uses the same
+ledger, nothing else changes it, and its disk keeps what has been synced: a lift reported as
+`billed` or `already_billed` has been billed once, and one reported as `paid`, `flagged`, `void`,
+`held` or `not_billed` hasn't been, and has no charge on its way. The model assumes that:
 - There's one run at a time. The ledger's lock sees to that, but not between two ledgers, and perhaps
   not between machines on a network share. That runs which overlap bill no lift twice is only tested.
 - The billing server does as [The servers](#the-servers) says, and a look-up sees every charge that it
@@ -135,8 +215,9 @@ its way. The model assumes that:
 
 Only tested: reading the files, each request's path (so that a photo or a look-up is for the right
 lift), that a compressed image is no photo, the time limits, the ledger's file names, contents and
-lock, the report's text, which statuses need no attention, that good input is accepted, and that an
-overage does get billed when the servers work. `--rate` and `--patience` are proved to reach the
-code that uses them, and obeying them is only tested. The whole program is tested against simulated
-servers with the faults above and two runs at once, and by killing it during a day of 100,000 bins.
-It hasn't been run against a real photo or billing server.
+lock, the report's text, the worksheet's rows and that it can be passed back, which statuses need no
+attention, that good input is accepted, and that an overage does get billed when the servers work.
+`--rate` and `--patience` are proved to reach the code that uses them, and obeying them is only
+tested. The whole program is tested against simulated servers with the faults above and two runs at
+once, and by killing it during a day of 100,000 bins. It hasn't been run against a real photo or
+billing server.
