@@ -1,11 +1,11 @@
 # Notes
 
 ## Open questions
-- A spreadsheet may rewrite an id that looks like a number, such as 007 or one of 12 digits. The
-  worksheet prints ids as the report does, so the office has to import those columns as text. Should
-  it put a `'` before such ids instead? The decisions are already read with or without one.
-- A lift that was billed, and is then counted for another customer, is never sent again. So once
-  it's marked `refunded`, nobody pays for it and it needs no attention. Is that what the office wants?
+- A worksheet with `--customer` also has every other lift that's already decided or marked refunded.
+  The routine replaces the day's decisions with the worksheet, so leaving those rows out would get a
+  void lift billed (rule 10). Is it all right that the office sees them there?
+- A damaged ledger entry doesn't say who was charged. If its lift shows somebody else, `bill
+  --customer` only counts it on standard error, and can exit with 0. Should it be listed instead?
 
 ## Rules that must always hold
 1. A lift counts against at most one bin: the one that a `count` decision names, or else the nearest
@@ -17,7 +17,8 @@
 4. Nobody is charged for a lift until its photo has been fetched, and the charge carries that photo.
 5. No lift is billed twice, however often the run is retried, wherever it was cut off, whatever
    the office has decided, and whatever has happened to the ledger.
-6. No overage is dropped in silence: it's billed, or the run says that it wasn't and why.
+6. No overage is dropped in silence: it's billed, or the run says that it wasn't and why. Those
+   that `--customer` leaves out of a `bill` are counted on standard error.
 7. A run never counts lifts that are 24 hours or more apart against one schedule.
 8. Nobody is charged because their name was typed in two cases.
 9. A charge carries its lift's own customer, bin and time unchanged, and a photo that isn't still
@@ -25,6 +26,8 @@
 10. No charge is sent for a held or void lift, even if the run is cut off and then rerun without
     `--decisions`.
 11. A run that exits with 2 has sent nothing, and leaves the ledger unchanged.
+12. With `--customer`, nobody else is charged, and no server is called for any other lift.
+13. A worksheet has every decision and refunded mark that it was given, whoever it's for.
 
 ## Other rules
 - An off-route lift is flagged and isn't billed. To bill it, list its bin with 0 paid lifts, or
@@ -48,14 +51,21 @@
   a tag on two bins or any bad row stop the run before it sends anything.
 - A lift that was sent is never billed to anyone else, and nothing is ever refunded. If its customer,
   bin, time or verdict has changed, each run that has the lift in its uploads reports it for review
-  until it's marked `refunded`, and still bills the other lifts.
+  until it's marked `refunded`, and still bills the other lifts. With `--customer`, that goes for the
+  customer that it shows and the one that it was sent for, as the name was spelled then.
+- Once such a lift is refunded, any charge that's due for it is the office's to raise by hand.
 - A charge that the billing server refused the first time leaves no trace, so it can be billed to
   another customer once the schedule is corrected. That takes a 4xx other than 409, or no connection,
   at every attempt. Any 5xx leaves the charge unconfirmed, even one that asks for a wait.
 - If a run is held up for 15 minutes in the middle of an overage, as when the machine sleeps, it
   leaves that overage for the next run.
 - In the report and the worksheet, a cell that a spreadsheet would run as a formula gets a `'` in
-  front. The decisions are read without it.
+  front. The decisions are read without it. An id that looks like a number gets none, and the office
+  imports it as text.
+- `--customer` changes no lift's verdict, since the whole day is still reconciled. A blank NAME is
+  refused like any other that isn't on the schedule, once the files have been accepted.
+- With `--customer`, the summary counts the report's lifts, and a worksheet's is that of the preview.
+  So it leaves out the flagged lifts, which show no customer.
 - A bin's previous lift is the last one before it that the report shows with that bin. So a counted
   lift is its new bin's, a void one is still its matched bin's, and a flagged one is no bin's.
 - A counted lift is never doubtful, but is held if it has an `earlier doubt`.
@@ -67,7 +77,8 @@
   has no entry of its own is `ledger_failed`, and isn't billed.
 - A second run on the same ledger is refused while the first is going.
 - `bill` has started once its files, URLs and tokens are accepted and it has the ledger. With
-  `--decisions`, it then marks the ledger, even if it has nothing to bill. The mark covers every day.
+  `--decisions`, it then marks the ledger, even if it has nothing to bill. The mark covers every day
+  and every customer.
 - If that mark can't be saved, nothing is sent. The exit code is 2 if the mark isn't there, and
   otherwise every lift is `ledger_failed`.
 - `--rate` counts within one run, so a run that starts as another ends can double it for a second.
