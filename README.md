@@ -149,6 +149,9 @@ detail says `may have been billed`, first check that it was. Then put `yes` unde
 turns `review` into `refunded` and changes no other status. A worksheet doesn't read the ledger, so
 add a row for the lift if it has none.
 
+**A refunded lift isn't sent for the right customer.** So if it was billed to the wrong one, and a
+preview now shows it as the right one's `overage`, the office has to raise that charge by hand.
+
 Taking a billed lift out of the uploads neither undoes its charge nor reports it.
 
 ## If the ledger is lost
