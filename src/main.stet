@@ -35,7 +35,7 @@ claim before settle.settle_all {
 }
 
 // What's billed is the findings as they were read.
-claim before settle.settle_all(findings, _) {
+claim before settle.settle_all(findings, _, _) {
   any read_findings returned found { findings == found.findings }
 }
 
@@ -68,7 +68,7 @@ claim before BillingServer.new(_, rate) {
   }
 }
 
-claim before settle.settle_all(_, patience) {
+claim before settle.settle_all(_, patience, _) {
   any cli.read<Options> returned options {
     options.command is :bill(_, _, given) and patience == given.patience
   }
@@ -227,7 +227,7 @@ fn bill(findings: [Finding], options: BillOptions, has_decisions: Bool) -> List<
   // The pool is quiet because the report already says what went wrong with each call.
   with Http = client.new_pool(quiet: true) {
     with Photos = photo_server, Billing = billing_server, Ledger = book {
-      settle.settle_all(findings, options.patience)
+      settle.settle_all(findings, options.patience, customer: none)
     }
   }
 }

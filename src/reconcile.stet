@@ -36,6 +36,11 @@ pub fn Verdict.bin(self) -> Bin? {
   }
 }
 
+// A run with no `--customer` is for every lift, even one that has no bin.
+pub fn is_chosen(bin: Bin?, customer: Str?) -> Bool {
+  customer is none or bin?.customer == customer
+}
+
 pub spec fn paid_lifts(bins: [Bin], customer: Text) -> Int {
   bins.sum(bin => if bin.customer == customer { Int(bin.paid_lifts) } else { 0 })
 }

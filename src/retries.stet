@@ -142,7 +142,7 @@ World is Billing {
 }
 
 // One lift's turn in some run. Its verdict may differ from one run to the next.
-pub data Turn { finding: Finding, has_given_up: Bool }
+pub data Turn { finding: Finding, is_put_off: Bool }
 
 fn take_turn(edit world: World, turn: Turn) -> Status {
   proved require world.is_safe()
@@ -160,7 +160,7 @@ fn take_turn(edit world: World, turn: Turn) -> Status {
 
   world.turn_began = world.now
   with Ledger, Billing = edit world {
-    (settle.settle(turn.finding, turn.has_given_up).status) catch _ { :ledger_failed }
+    (settle.settle(turn.finding, turn.is_put_off).status) catch _ { :ledger_failed }
   }
 }
 

@@ -39,7 +39,7 @@ fn overage(id: LiftId) -> Turn {
     verdict: :overage(Bin { id: 7, customer: "ann", tag: none, position, paid_lifts: 0 }),
   }
 
-  Turn { finding, has_given_up: false }
+  Turn { finding, is_put_off: false }
 }
 
 test "the model bills an overage once, whether or not its answer is lost" {

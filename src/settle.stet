@@ -3,7 +3,7 @@
 import ./billing { Billing, Charge }
 import ./ledger { Entry, Ledger }
 import ./photos { Photos }
-import ./reconcile { Finding }
+import ./reconcile { Finding, is_chosen }
 import ./report { Line, Outcome, Status }
 
 pub type Patience = Int where it >= 1
@@ -11,7 +11,10 @@ pub type Patience = Int where it >= 1
 // One lift's trouble doesn't hold up the others, and a later run takes up whatever is left. But a
 // stalled server costs minutes for each overage, so the calls stop once `patience` of them have met
 // an outage with none billed in between.
-pub fn settle_all(findings: [Finding], patience: Patience) -> List<Line> {
+//
+// If there's a `customer`, every other lift is put off. Its ledger entry is still read, since it
+// may have been sent as that customer's charge.
+pub fn settle_all(findings: [Finding], patience: Patience, customer: Str?) -> List<Line> {
   claim result.map(line => line.finding) == findings
 
   // A run is just one turn of `settle` after another, which the proof in retries.stet relies on.
@@ -63,7 +66,8 @@ pub fn settle_all(findings: [Finding], patience: Patience) -> List<Line> {
 
   var lines = List<Line>(), outages = 0
   for finding in findings {
-    outcome = settle(finding, has_given_up: outages >= patience) catch e {
+    is_put_off = outages >= patience or not is_chosen(finding.verdict.bin(), customer)
+    outcome = settle(finding, is_put_off) catch e {
       Outcome { status: :ledger_failed, detail: e.message }
     }
 
@@ -75,6 +79,7 @@ pub fn settle_all(findings: [Finding], patience: Patience) -> List<Line> {
   lines
 }
 
+// Only a lift that's put off for the servers' sake is listed with this detail.
 const not_tried = "not tried, because a server keeps failing"
 const not_in_ledger = "the billing server has a charge for this lift, but the ledger doesn't"
 
@@ -96,7 +101,8 @@ spec fn is_due(charge: Charge, finding: Finding) -> Bool {
     and charge.bin_id == bin.id
 }
 
-pub fn settle(finding: Finding, has_given_up: Bool) -> Outcome {
+// A lift that's put off is only checked against the ledger, and is left for a later run.
+pub fn settle(finding: Finding, is_put_off: Bool) -> Outcome {
   claim if succeeds and finding.verdict is :overage(_) | :held(_) {
     result.status.is_open or result.status is :billed | :already_billed | :refunded
   }
@@ -141,7 +147,7 @@ pub fn settle(finding: Finding, has_given_up: Bool) -> Outcome {
   due = charge_for(finding)
   entry = ledger.entry(finding.lift.id) else {
     charge = due else return report.unbilled(finding)
-    return if has_given_up { left_over(false, not_tried) } else { bill(charge, was_sent: false) }
+    return if is_put_off { left_over(false, not_tried) } else { bill(charge, was_sent: false) }
   }
 
   // The input has changed since this lift was sent. It's not billed again.
@@ -152,7 +158,7 @@ pub fn settle(finding: Finding, has_given_up: Bool) -> Outcome {
 
   match entry.state {
     :billed => Outcome { status: :already_billed }
-    :sent if has_given_up => left_over(true, not_tried)
+    :sent if is_put_off => left_over(true, not_tried)
     :sent => bill(entry.charge, was_sent: true)
   }
 }

@@ -38,15 +38,15 @@ fn overage(id: LiftId, customer: Customer = "ann") -> Finding {
 
 fn flagged(id: LiftId) -> Finding { Finding { ..overage(id), verdict: :flagged(:untagged) } }
 
-fn outcomes(findings: [Finding], patience: Patience = 5) -> List<Outcome> {
+fn outcomes(findings: [Finding], patience: Patience = 5, customer: Str? = none) -> List<Outcome> {
   io.make_folders("ledger")
   with Ledger = LedgerFolder.open("ledger") {
-    settle_all(findings, patience).map(line => line.outcome)
+    settle_all(findings, patience, customer).map(line => line.outcome)
   }
 }
 
-fn run(findings: [Finding], patience: Patience = 5) -> List<Status> {
-  outcomes(findings, patience).map(outcome => outcome.status)
+fn run(findings: [Finding], patience: Patience = 5, customer: Str? = none) -> List<Status> {
+  outcomes(findings, patience, customer).map(outcome => outcome.status)
 }
 
 test "each charge comes after its own lift's photo, and carries it" {
@@ -221,4 +221,20 @@ test "a damaged ledger entry holds up only its own lift" {
   io.save("ledger/a.json", "")
   expect run([overage("a"), overage("b")]) == [:ledger_failed, :billed]
   expect Billing.submit.calls.size == 2
+}
+
+test "a run for one customer calls nobody for the others, and a later run bills them" {
+  Billing.submit.answer_next(:unconfirmed("timed out"))
+  expect run([overage("a", "bob")]) == [:unconfirmed]
+  entry = io.read("ledger/a.json")
+
+  // The lifts that are put off don't use up the patience.
+  findings = [overage("a", "bob"), overage("b", "anne"), flagged("c"), overage("d", "ann")]
+  expect run(findings, patience: 1, customer: "ann")
+    == [:unconfirmed, :not_billed, :flagged, :billed]
+  expect Billing.look_up.calls.map(call => call.args.lift) == ["a", "d"]
+  expect Photos.fetch.calls.size == 2 and Billing.submit.calls.size == 2
+  expect io.read("ledger/a.json") == entry and not io.exists("ledger/b.json")
+
+  expect run(findings) == [:billed, :billed, :flagged, :already_billed]
 }
