@@ -254,7 +254,7 @@ fn run(options: Options) -> Output {
     }
     :worksheet(schedule_file, uploads) => {
       Reconciled { day, findings } = read_findings(schedule_file, uploads, options)
-      Output { text: worksheet.to_csv(day, findings), lines: preview(findings) }
+      Output { text: worksheet.to_csv(day, findings, customer: none), lines: preview(findings) }
     }
     :bill(schedule_file, uploads, bill_options) => {
       findings = read_findings(schedule_file, uploads, options).findings

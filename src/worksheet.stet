@@ -1,7 +1,7 @@
 // The sheet on which the office rules on a day's lifts. It can be passed back as the decisions.
 import csv
 import ./nearest { Area }
-import ./reconcile { Finding }
+import ./reconcile { Finding, is_chosen }
 import ./report
 import ./schedule { Bin, Customer, Reading, Schedule, squared_distance }
 
@@ -20,10 +20,15 @@ fn customers_with_holds(findings: [Finding]) -> Set<Customer> {
   customers
 }
 
+fn has_ruling(finding: Finding) -> Bool {
+  finding.is_counted or finding.is_refunded or finding.verdict is :void(_)
+}
+
 // A doubtful lift that's paid is only worth a look if it may be why another is held.
-fn is_listed(finding: Finding, with_holds: Set<Customer>) -> Bool {
-  finding.is_counted or finding.is_refunded or match finding.verdict {
-    :flagged(_) | :held(_) | :void(_) => true
+fn needs_ruling(finding: Finding, with_holds: Set<Customer>) -> Bool {
+  match finding.verdict {
+    :flagged(_) | :held(_) => true
+    :void(_) => false
     :paid(bin) | :overage(bin) => finding.doubt is not none and with_holds.has(bin.customer)
   }
 }
@@ -56,7 +61,8 @@ const columns: List<Text> = [
   "distance_cm",
 ]
 
-pub fn to_csv(day: Schedule, findings: [Finding]) -> Text {
+// A sheet for one `customer` still has everyone's rulings, since it replaces the day's decisions.
+pub fn to_csv(day: Schedule, findings: [Finding], customer: Str?) -> Text {
   // The office sees every lift that's waiting for it, and no ruling is left off the next sheet.
   claim every finding in findings {
     if finding.verdict is :flagged(_) | :held(_) | :void(_)
@@ -81,9 +87,9 @@ pub fn to_csv(day: Schedule, findings: [Finding]) -> Text {
   var out = csv.Writer.for_people(',', line_ending: :lf)
   out.write_row(columns)
   for finding in findings {
-    if not is_listed(finding, with_holds) { continue }
+    if not has_ruling(finding) and not needs_ruling(finding, with_holds) { continue }
     bin = finding.verdict.bin() else suggest_bin(finding.lift.reading, day, by_tag, area)
-    out.write_row(cells(finding, bin))
+    if has_ruling(finding) or is_chosen(bin, customer) { out.write_row(cells(finding, bin)) }
   }
 
   out.take_text()

@@ -14,8 +14,8 @@ type Pick = Size where it <= 2
 type Choice = leave | void | count(Pick)
 data Sample { x: Place, tag: Pick?, is_late: Bool, choice: Choice, is_refunded: Bool }
 
-fn sheet(day: Schedule, day_lifts: [Lift], rulings: Decisions) -> Text {
-  to_csv(day, reconcile.reconcile(day, day_lifts, 4, rulings))
+fn sheet(day: Schedule, day_lifts: [Lift], rulings: Decisions, customer: Str?) -> Text {
+  to_csv(day, reconcile.reconcile(day, day_lifts, 4, rulings), customer)
 }
 
 test "a worksheet that's passed back has the same rulings, and gives the same worksheet" (
@@ -40,16 +40,20 @@ test "a worksheet that's passed back has the same rulings, and gives the same wo
     rulings[id] = Ruling { decision, is_refunded: sample.is_refunded }
   }
 
-  first = sheet(day, day_lifts, rulings)
-  read = decisions.parse(first, day.bins, day_lifts)
-  for id, ruling in rulings { expect (read.get(id) else Ruling {}) == ruling }
-  expect sheet(day, day_lifts, read) == first
+  // That goes for the whole day's sheet, and for each customer's.
+  customers: List<Text?> = [none, "=A1,\n\"B\"", "'ann", "bob"]
+  for customer in customers {
+    first = sheet(day, day_lifts, rulings, customer)
+    read = decisions.parse(first, day.bins, day_lifts)
+    for id, ruling in rulings { expect (read.get(id) else Ruling {}) == ruling }
+    expect sheet(day, day_lifts, read, customer) == first
+  }
 }
 
-fn rows(bins: Str, upload: Str) -> List<Text> {
+fn rows(bins: Str, upload: Str, customer: Str? = none) -> List<Text> {
   day = input.parse_schedule("bin_id,customer,tag,x_cm,y_cm,paid_lifts\n{bins}")
   day_lifts = input.parse_lifts("lift_id,time,x_cm,y_cm,tag\n{upload}")
-  sheet(day, day_lifts, Decisions()).lines()[1..].map(line => "{line}")
+  sheet(day, day_lifts, Decisions(), customer).lines()[1..].map(line => "{line}")
 }
 
 test "a paid doubtful lift is listed only if its customer has a held one, at any bin" {
@@ -62,6 +66,23 @@ test "a paid doubtful lift is listed only if its customer has a held one, at any
     "a,,1,,paid,no tag,2027-01-04T06:00:00.000Z,,ann,0",
     "c,,2,,held,earlier doubt,2027-01-04T06:02:00.000Z,B,ann,0",
   ]
+}
+
+test "each lift that waits for the office is on just one customer's sheet" {
+  bins = "1,ann,A,0,0,1\n2,bob,B,100,0,0\n3,cy,C,200,0,1"
+  upload = [
+    "paid,2027-01-04T06:00:00Z,0,0,",
+    "held,2027-01-04T06:01:00Z,0,0,A",
+    "anns-tag-at-bobs,2027-01-04T06:02:00Z,100,0,A",
+    "midway,2027-01-04T06:03:00Z,50,0,",
+    "nearer-bob,2027-01-04T06:04:00Z,51,0,Z",
+    "bobs,2027-01-04T06:05:00Z,100,0,",
+    "cys,2027-01-04T06:06:00Z,200,0,",
+  ].join("\n")
+  whole = rows(bins, upload)
+  expect whole.size == 6
+  expect rows(bins, upload, "ann") == whole[..4] and rows(bins, upload, "bob") == whole[4..]
+  expect rows(bins, upload, "cy").is_empty()
 }
 
 test "with no bins, the bin, the customer and the distance are blank" {
