@@ -1,6 +1,7 @@
 // What a run tells the office: a line for each lift, and a summary.
 import csv
-import ./reconcile { Finding }
+import ./reconcile { Finding, is_chosen }
+import ./schedule { Customer }
 
 // A status is open if someone has to run the reconciler again, or look into the lift.
 pub table Status | is_open: Bool {
@@ -18,10 +19,19 @@ pub table Status | is_open: Bool {
   ledger_failed  | true
 }
 
-// `is_outage` says that the trouble seems to be with a server, and not with this one lift.
-pub data Outcome { status: Status, detail: Text = "", is_outage: Bool = false }
+pub data Outcome {
+  status: Status,
+  detail: Text = "",
+  is_outage: Bool = false,    // The trouble seems to be with a server, and not with this one lift.
+  sent_to: Customer? = none,  // whose the old charge was, if it's for review or refunded
+}
 
 pub data Line { finding: Finding, outcome: Outcome }
+
+// An old charge concerns the customer that it was sent for, whoever its lift shows now.
+pub fn Line.concerns(self, customer: Str?) -> Bool {
+  is_chosen(@finding.verdict.bin(), customer) or @outcome.sent_to == customer
+}
 
 // The outcome of a lift that billing hasn't touched.
 pub fn unbilled(finding: Finding) -> Outcome {

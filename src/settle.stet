@@ -153,7 +153,7 @@ pub fn settle(finding: Finding, is_put_off: Bool) -> Outcome {
   // The input has changed since this lift was sent. It's not billed again.
   if due != entry.charge {
     status: Status = if finding.is_refunded { :refunded } else { :review }
-    return Outcome { status, detail: describe(entry) }
+    return Outcome { status, detail: describe(entry), sent_to: entry.charge.customer }
   }
 
   match entry.state {

@@ -123,7 +123,7 @@ test "a sent lift that's now held or void is for review, or refunded if marked, 
   review = outcomes([changed])[0]
   expect review.status == :review
   expect outcomes([Finding { ..changed, is_refunded: true }])
-    == [Outcome { status: :refunded, detail: review.detail }]
+    == [Outcome { status: :refunded, detail: review.detail, sent_to: "ann" }]
   expect Billing.look_up.calls.size == 1 and Photos.fetch.calls.size == 1
   expect Billing.submit.calls.size == 1
 }
@@ -237,4 +237,19 @@ test "a run for one customer calls nobody for the others, and a later run bills 
   expect io.read("ledger/a.json") == entry and not io.exists("ledger/b.json")
 
   expect run(findings) == [:billed, :billed, :flagged, :already_billed]
+}
+
+test "an old charge concerns the customer that it was sent for, and the one its lift shows now" {
+  Billing.submit.answer_next(each(:accepted, :unconfirmed("timed out")))
+  _ = run([overage("a", "ann"), overage("b", "ann"), overage("c", "bob")])
+
+  is_refunded = each(false, true)
+  findings = [overage("a", "bob"), flagged("b"), overage("c", "bob"), flagged("d")].map(
+    finding => Finding { ..finding, is_refunded }
+  )
+  (customer, ids) = each<(Text?, Text)>((none, "abcd"), ("ann", "ab"), ("bob", "ac"), ("cy", ""))
+  with Ledger = LedgerFolder.open("ledger") {
+    lines = settle_all(findings, 5, customer).filter(line => line.concerns(customer))
+    expect lines.map(line => "{line.finding.lift.id}").join("") == ids
+  }
 }
