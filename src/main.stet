@@ -8,6 +8,7 @@ import cli
 import client
 import io
 import system
+import unicode
 import web
 import ./billing { Billing, BillingServer, RequestsPerSecond }
 import ./decisions { Decisions }
@@ -78,8 +79,11 @@ claim before settle.settle_all(_, patience, _) {
 data Options {
   tolerance: Tolerance = 500,  // how far from a bin a lift may be, in centimetres
   decisions: cli.File?,        // apply the office's decisions, and hold the overages left in doubt
+  customer: cli.AnyText?,      // work on just this customer's lifts
   command: Command,
 }
+
+fn Options.customer_name(self) -> Text? { unicode.trim((try @customer).text()) }
 
 type Command =
   | preview(schedule: cli.File, lifts: Uploads)            // show the overages, and bill nothing
@@ -95,7 +99,10 @@ data BillOptions {
 type Uploads = List<cli.File> where it.size > 0
 
 Options is cli.Cli {
-  tolerance as "--tolerance CM", decisions as "--decisions FILE", command as "COMMAND"
+  tolerance as "--tolerance CM",
+  decisions as "--decisions FILE",
+  customer as "--customer NAME",
+  command as "COMMAND"
 }
 
 BillOptions is cli.Cli {
@@ -194,6 +201,11 @@ fn read_findings(schedule_file: cli.File, uploads: Uploads, options: Options) ->
     none => none
   }
 
+  if options.customer_name() is some(name) and not day.bins.any(bin => bin.customer == name) {
+    fail CannotStart { message: "no customer on the schedule is spelled \"{name}\"" }
+  }
+
+  // A run for one customer still counts the whole day, so that it gives the same verdicts.
   findings = reconcile.reconcile(day, ordered, options.tolerance, decided)
   Reconciled { day, findings }
 }
@@ -204,7 +216,12 @@ fn connect(rate: RequestsPerSecond) -> (PhotoServer, BillingServer) {
   (PhotoServer(photo_api), BillingServer(billing_api, rate))
 }
 
-fn bill(findings: [Finding], options: BillOptions, has_decisions: Bool) -> List<Line> {
+fn bill(
+  findings: [Finding],
+  customer: Str?,
+  options: BillOptions,
+  has_decisions: Bool,
+) -> List<Line> {
   (photo_server, billing_server) = connect(options.rate) catch e {
     fail CannotStart { message: "{e}" }
   }
@@ -227,17 +244,20 @@ fn bill(findings: [Finding], options: BillOptions, has_decisions: Bool) -> List<
   // The pool is quiet because the report already says what went wrong with each call.
   with Http = client.new_pool(quiet: true) {
     with Photos = photo_server, Billing = billing_server, Ledger = book {
-      settle.settle_all(findings, options.patience, customer: none)
+      settle.settle_all(findings, options.patience, customer)
     }
   }
 }
 
-fn preview(findings: [Finding]) -> List<Line> {
-  findings.map(finding => Line { finding, outcome: report.unbilled(finding) })
+fn preview(findings: [Finding], customer: Str?) -> List<Line> {
+  var lines = findings.map(finding => Line { finding, outcome: report.unbilled(finding) })
+  lines.retain(line => line.concerns(customer))
+  lines
 }
 
-// What a command prints, and the lines that its summary and exit code go by.
-data Output { text: Text, lines: List<Line> }
+// What a command prints, and the lines that its summary and exit code go by. `left_open` has the
+// lifts that a `bill` for one customer doesn't list, though they need attention.
+data Output { text: Text, lines: List<Line>, left_open: List<Line> = [] }
 
 fn run(options: Options) -> Output {
   claim if succeeds and options.command is not :worksheet(_, _) {
@@ -247,19 +267,23 @@ fn run(options: Options) -> Output {
   // Only `bill` calls a server or touches the ledger.
   claim if options.command is not :bill(_, _, _) { bill never called }
 
+  customer = options.customer_name()
   match options.command {
     :preview(schedule_file, uploads) => {
-      lines = preview(read_findings(schedule_file, uploads, options).findings)
+      lines = preview(read_findings(schedule_file, uploads, options).findings, customer)
       Output { text: report.to_csv(lines), lines }
     }
     :worksheet(schedule_file, uploads) => {
       Reconciled { day, findings } = read_findings(schedule_file, uploads, options)
-      Output { text: worksheet.to_csv(day, findings, customer: none), lines: preview(findings) }
+      Output { text: worksheet.to_csv(day, findings, customer), lines: preview(findings, customer) }
     }
     :bill(schedule_file, uploads, bill_options) => {
       findings = read_findings(schedule_file, uploads, options).findings
-      lines = bill(findings, bill_options, has_decisions: options.decisions is not none)
-      Output { text: report.to_csv(lines), lines }
+      has_decisions = options.decisions is not none
+      var lines = bill(findings, customer, bill_options, has_decisions)
+      left_open = lines.filter(line => line.outcome.status.is_open and not line.concerns(customer))
+      lines.retain(line => line.concerns(customer))
+      Output { text: report.to_csv(lines), lines, left_open }
     }
   }
 }
@@ -292,6 +316,10 @@ fn main() -> u8 {
   output = run(options) catch e { return finish(2, e.message) }
   io.write_stdout(output.text) catch e {
     return finish(3, "the report is incomplete: {e.unquoted()}")
+  }
+
+  if not output.left_open.is_empty() {
+    io.print_error("binlift: left for a run without --customer: {report.summary(output.left_open)}")
   }
 
   is_open = options.command is not :worksheet(_, _)

@@ -1011,3 +1011,200 @@ test "a worksheet carries the decisions over, and gives each lift a bin" {
     )
   })
 }
+
+const report_header = "lift_id,bin_id,customer,status,detail\n"
+
+// Four customers' day, in which the bakery has two bins and the garage has no lift.
+fn write_shared_day() {
+  write_rows("schedule.csv", bin_header, [
+    "1,bakery,E201,0,0,1",
+    "2,florist,E202,2000,0,1",
+    `3,"Cole, Sons",E203,4000,0,1`,
+    "4,bakery,E204,6000,0,1",
+    "5,garage,E205,9000,0,1",
+  ])
+  write_rows("lifts.csv", lift_header, [
+    "T7-101,2027-01-04T06:00:00Z,0,0,E201",
+    "T7-102,2027-01-04T06:01:00Z,2000,0,E202",
+    "T7-103,2027-01-04T06:01:10Z,2000,0,E202",
+    "T7-104,2027-01-04T06:03:00Z,4000,0,E203",
+    "T7-105,2027-01-04T06:05:00Z,6030,40,",
+    "T7-106,2027-01-04T06:07:00Z,0,0,E201",
+    "T7-107,2027-01-04T06:09:00Z,6600,800,F900",
+    "T7-108,2027-01-04T06:11:00Z,700,0,E202",
+  ])
+}
+
+fn expect_report(command: Str, exit_code: Int, rows: [Str]) {
+  run = run_command(command)
+  expect run.stdout == report_header + rows.map(row => "{row}\n").join("")
+  expect run.exit_code == exit_code
+}
+
+test "a preview for one customer lists just their lifts, and its exit code goes by those" {
+  with_tool(() => {
+    write_shared_day()
+    expect run_command("preview schedule.csv lifts.csv --customer bakery") == CommandResult {
+      stdout: report_header
+        + "T7-101,1,bakery,paid,\nT7-105,4,bakery,paid,\n"
+        + "T7-106,1,bakery,overage,\n",
+      stderr: "binlift: 3 lifts, 2 paid, 1 overage\n",
+    }
+
+    expect_report("preview schedule.csv lifts.csv --customer garage", 0, [])
+
+    decide([])
+    for name in [" Cole, Sons ", "\u{a0}Cole, Sons\t"] {
+      expect_report("{decided_preview} --customer '{name}'", 0, [`T7-104,3,"Cole, Sons",paid,`])
+    }
+
+    expect_report("{decided_preview} --customer florist", 1, [
+      "T7-102,2,florist,paid,",
+      "T7-103,2,florist,held,repeat",
+    ])
+
+    decide(["T7-105,void,,", "T7-107,count,4,"])
+    expect_report("{decided_preview} --customer bakery", 0, [
+      "T7-101,1,bakery,paid,",
+      "T7-105,4,bakery,void,",
+      "T7-106,1,bakery,paid,",
+      "T7-107,4,bakery,overage,",
+    ])
+  })
+}
+
+test "a customer has to be spelled as in the schedule, or the ledger isn't touched" {
+  with_tool(() => {
+    write_shared_day()
+    decide([])
+    before = ledger_files()
+    name = each("Bakery", "bake", "Cole,Sons", "-x", "", " ")
+    expect_refusal(
+      "schedule.csv lifts.csv --decisions decisions.csv --customer '{name}'",
+      "no customer on the schedule is spelled \"{name.trim()}\"",
+    )
+    expect ledger_files() == before
+  })
+}
+
+test "bad input is refused whoever it concerns" {
+  with_tool(() => {
+    write_shared_day()
+    decide(["T7-103,count,9,"])
+    expect_refusal(
+      "schedule.csv lifts.csv --decisions decisions.csv --customer bakery",
+      `decisions.csv: lift "T7-103" is counted against bin "9", which isn't on the schedule`,
+    )
+
+    write_rows("clash.csv", lift_header, ["T7-102,2027-01-04T06:01:01Z,2000,0,E202"])
+    expect_refusal(
+      "schedule.csv lifts.csv clash.csv --customer bakery",
+      "two different lifts have the id T7-102",
+    )
+  })
+}
+
+test "a bill for one customer calls nobody for the others, and says that it has left them" {
+  with_tool(() => {
+    since = checkpoint()
+    expect run_command("{bill_command} --customer garage") == CommandResult {
+      stdout: "{report_header}T7-105,3,garage,billed,\n",
+      stderr: "binlift: left for a run without --customer: 1 lift, 1 not_billed\n"
+        + "binlift: 1 lift, 1 billed\n",
+    }
+
+    expect Peers.charges == [("T7-105", "garage")]
+    expect (since.outgoing_calls("GET") + since.outgoing_calls("POST")).size == 3
+
+    expect_a_retry_to_finish()
+    expect run_command("{bill_command} --customer garage").stderr
+      == "binlift: 1 lift, 1 already_billed\n"
+  })
+}
+
+test "a customer's bill lists their old charges, whoever those lifts show now" {
+  with_tool(() => {
+    write_shared_day()
+    expect run_command(bill_command).stderr.ends_with(", 2 billed\n")
+
+    since = checkpoint()
+    old_charge = "was billed to florist for bin 2 at 2027-01-04T06:01:10.000Z"
+    for (mark, status, exit_code) in [("", "review", 1), ("yes", "refunded", 0)] {
+      decide(["T7-103,count,5,{mark}"])
+      moved = "T7-103,5,garage,{status},{old_charge}"
+      expect_report("{decided_bill} --customer florist", exit_code, [
+        "T7-102,2,florist,paid,",
+        moved,
+      ])
+      expect_report("{decided_bill} --customer garage", exit_code, [moved])
+      expect_report("{decided_bill} --customer 'Cole, Sons'", 0, [`T7-104,3,"Cole, Sons",paid,`])
+    }
+
+    expect since.outgoing_calls("GET").is_empty() and since.outgoing_calls("POST").is_empty()
+    expect run_command("{bill_command} --customer florist") == needs_decisions
+  })
+}
+
+test "a damaged entry is listed for the customer that its lift shows, and counted for any other" {
+  with_tool(() => {
+    expect_a_retry_to_finish()
+    write_file("ledger/T7-103.json", "")
+    expect run_command("{bill_command} --customer garage") == CommandResult {
+      stdout: "{report_header}T7-105,3,garage,already_billed,\n",
+      stderr: "binlift: left for a run without --customer: 1 lift, 1 ledger_failed\n"
+        + "binlift: 1 lift, 1 already_billed\n",
+    }
+
+    own = run_command("{bill_command} --customer bakery")
+    expect own.exit_code == 1 and own.stdout.contains("\nT7-103,1,bakery,ledger_failed,")
+  })
+}
+
+const sheet_header =
+  "lift_id,decision,bin_id,refunded,status,detail,time,tag,customer,distance_cm\n"
+
+test "a customer's worksheet has their lifts to decide, and the flagged ones that may be theirs" {
+  with_tool(() => {
+    write_shared_day()
+    expect_worksheet("--customer garage", "", sheet_header)
+    expect_worksheet(
+      "--customer bakery",
+      "",
+      sheet_header + """
+        T7-105,,4,,paid,no tag,2027-01-04T06:05:00.000Z,,bakery,50
+        T7-106,,1,,held,earlier doubt,2027-01-04T06:07:00.000Z,E201,bakery,0
+        T7-107,,4,,flagged,the tag isn't on the schedule,2027-01-04T06:09:00.000Z,F900,bakery,1000
+
+        """,
+    )
+
+    decide(["T7-103,void,,"])
+    expect_worksheet(
+      "--customer florist",
+      "--decisions decisions.csv",
+      sheet_header + """
+        T7-103,void,2,,void,,2027-01-04T06:01:10.000Z,E202,florist,0
+        T7-108,,2,,flagged,the bin with this tag is beyond the tolerance,2027-01-04T06:11:00.000Z,E202,florist,1300
+
+        """,
+    )
+  })
+}
+
+test "a customer's worksheet can replace the day's decisions, and no void lift gets billed" {
+  with_tool(() => {
+    write_shared_day()
+
+    // Without its row, T7-106 would be a plain overage.
+    decide(["T7-105,count,4,", "T7-106,void,,"])
+    sheet = run_command(
+      "worksheet schedule.csv lifts.csv --decisions decisions.csv --customer florist"
+    ).stdout
+    write_file("decisions.csv", sheet.replace("T7-103,,", "T7-103,count,"))
+    expect run_command("{decided_bill} --customer florist").exit_code == 0
+
+    day = run_command(decided_bill)
+    expect day.exit_code == 0 and day.stdout.contains("\nT7-106,1,bakery,void,\n")
+    expect Peers.charges == [("T7-103", "florist")]
+  })
+}
