@@ -1208,3 +1208,25 @@ test "a customer's worksheet can replace the day's decisions, and no void lift g
     expect Peers.charges == [("T7-103", "florist")]
   })
 }
+
+test "wherever a bill for one customer is cut off, nobody else is charged" {
+  with_tool(() => {
+    _ = simulate(() => run_command("{bill_command} --customer garage"))
+    wait(48h)
+    expect not Peers.photographed.has("T7-103") and read_file("ledger/T7-103.json") is none
+    expect Peers.charges.all(((_, customer)) => customer == "garage")
+    expect_a_retry_to_finish()
+  })
+}
+
+test "a bill for one customer and another at once bill each overage once" {
+  with_tool(() => {
+    ledger_option = each("--ledger ledger", "--ledger other-ledger")
+    commands = [
+      "{bill_command} --customer garage",
+      "bill schedule.csv lifts.csv {ledger_option} {each("", "--customer bakery")}",
+    ]
+    _ = simulate(only: [], () => tasks.map_index(2, n => run_command(commands[n])))
+    expect_a_retry_to_finish()
+  })
+}

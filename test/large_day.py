@@ -141,6 +141,17 @@ with open("decisions.csv", "w", encoding="utf-8-sig", newline="") as decisions:
 
 before = charges.copy()
 bill = [env["PROGRAM"], "bill", *day, "--ledger", "ledger"]
+
+# One customer phones first. Their worksheet keeps every ruling, and their bill charges nobody else.
+for_one = ["--decisions", "decisions.csv", "--customer", "customer-0"]
+code, own_sheet = run(env["PROGRAM"], "worksheet", *day, *for_one)
+rulings = {row["lift_id"] for row in sheet if row["decision"] or row["refunded"]}
+assert code == 0 and {row["lift_id"] for row in own_sheet} == rulings | {"first-0"}
+code, report = run(*bill, *for_one)
+statuses = [(row["lift_id"], row["status"]) for row in report]
+assert code == 0 and statuses == [("first-0", "paid"), ("again-0", "refunded")], statuses
+assert charges == before, charges - before
+
 code, report = run(*bill, "--decisions", "decisions.csv")
 statuses = collections.Counter(row["status"] for row in report)
 expected = {"paid": BINS, "refunded": len(OVERAGES), "void": BINS - 1, "billed": 1}
