@@ -40,10 +40,37 @@ claim before settle.settle_all(findings, _, _) {
   any read_findings returned found { findings == found.findings }
 }
 
-// The report has a line for each finding, with the outcome that billing gave it.
+// Without `--customer`, the report has a line for each finding, with the outcome that billing gave
+// it.
 claim before report.to_csv(lines) {
-  any read_findings returned found { lines.map(line => line.finding) == found.findings }
-    and every settle.settle_all returned settled { lines == settled }
+  any cli.read<Options> returned options {
+    if options.customer is none {
+      any read_findings returned found { lines.map(line => line.finding) == found.findings }
+        and every settle.settle_all returned settled { lines == settled }
+    }
+  }
+}
+
+// With it, the report has just those of the lines that concern the customer.
+claim before report.to_csv(lines) {
+  any cli.read<Options> returned options {
+    every settle.settle_all returned settled {
+      lines == settled.filter(line => line.concerns(options.customer_name()))
+    }
+  }
+}
+
+claim before report.to_csv(lines) {
+  any cli.read<Options> returned options {
+    if options.command is :preview(_, _) {
+      any read_findings returned found {
+        lines
+          == found.findings
+            .map(finding => Line { finding, outcome: report.unbilled(finding) })
+            .filter(line => line.concerns(options.customer_name()))
+      }
+    }
+  }
 }
 
 // Each option reaches the code that obeys it, whichever command is run.
@@ -75,6 +102,14 @@ claim before settle.settle_all(_, patience, _) {
   }
 }
 
+claim before settle.settle_all(_, _, customer) {
+  any cli.read<Options> returned options { customer == options.customer_name() }
+}
+
+claim before worksheet.to_csv(_, _, customer) {
+  any cli.read<Options> returned options { customer == options.customer_name() }
+}
+
 // Matches lifts against the day's scheduled bins, and bills the overages.
 data Options {
   tolerance: Tolerance = 500,  // how far from a bin a lift may be, in centimetres
@@ -83,7 +118,12 @@ data Options {
   command: Command,
 }
 
-fn Options.customer_name(self) -> Text? { unicode.trim((try @customer).text()) }
+fn Options.customer_name(self) -> Text? {
+  // Not even a blank name makes it a run for everyone.
+  claim (result is none) == (@customer is none)
+
+  unicode.trim((try @customer).text())
+}
 
 type Command =
   | preview(schedule: cli.File, lifts: Uploads)            // show the overages, and bill nothing
@@ -146,6 +186,11 @@ fn read_findings(schedule_file: cli.File, uploads: Uploads, options: Options) ->
   claim if succeeds {
     ordered = result.findings.map(finding => finding.lift)
     lifts.has_distinct_ids(ordered) and lifts.is_earliest_first(ordered)
+  }
+
+  // A customer who's named is on the schedule.
+  claim if succeeds and options.customer_name() is some(name) {
+    any bin in result.day.bins { bin.customer == name }
   }
 
   // The verdicts are `reconcile`'s, for the schedule that was read.

@@ -30,6 +30,12 @@ pub data Line { finding: Finding, outcome: Outcome }
 
 // An old charge concerns the customer that it was sent for, whoever its lift shows now.
 pub fn Line.concerns(self, customer: Str?) -> Bool {
+  claim result == match customer {
+    some(name) => (@finding.verdict.bin() is some(bin) and bin.customer == name)
+      or (@outcome.sent_to is some(charged) and charged == name)
+    none => true
+  }
+
   is_chosen(@finding.verdict.bin(), customer) or @outcome.sent_to == customer
 }
 

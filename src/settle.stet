@@ -2,6 +2,7 @@
 // the charge.
 import ./billing { Billing, Charge }
 import ./ledger { Entry, Ledger }
+import ./lifts { LiftId }
 import ./photos { Photos }
 import ./reconcile { Finding, is_chosen }
 import ./report { Line, Outcome, Status }
@@ -47,6 +48,14 @@ pub fn settle_all(findings: [Finding], patience: Patience, customer: Str?) -> Li
   claim before Billing.submit(charge, _, _) {
     any finding in findings { is_due(charge, finding) }
   }
+
+  // A run for one customer charges nobody else, and calls no server for any other lift.
+  claim before Billing.submit(charge, _, _) {
+    if customer is some(name) { charge.customer == name }
+  }
+
+  claim before Billing.look_up(lift) { is_to_bill(lift, findings, customer) }
+  claim before Photos.fetch(lift) { is_to_bill(lift, findings, customer) }
 
   // An overage is either billed, reported as open, or one that the office has refunded.
   claim every line in result {
@@ -101,6 +110,14 @@ spec fn is_due(charge: Charge, finding: Finding) -> Bool {
     and charge.bin_id == bin.id
 }
 
+spec fn is_to_bill(lift: LiftId, findings: [Finding], customer: Str?) -> Bool {
+  any finding in findings {
+    finding.lift.id == lift
+      and finding.verdict is :overage(bin)
+      and if customer is some(name) { bin.customer == name }
+  }
+}
+
 // A lift that's put off is only checked against the ledger, and is left for a later run.
 pub fn settle(finding: Finding, is_put_off: Bool) -> Outcome {
   claim if succeeds and finding.verdict is :overage(_) | :held(_) {
@@ -114,14 +131,15 @@ pub fn settle(finding: Finding, is_put_off: Bool) -> Outcome {
       and lift == finding.lift.id
       and if found is some(entry) and not is_due(entry.charge, finding) {
         result.status == if finding.is_refunded { :refunded } else { :review }
+          and result.sent_to == entry.charge.customer
           and Billing.submit never called
       } else {
-        result.status is not :review | :refunded
+        result.status is not :review | :refunded and result.sent_to is none
       }
   }
 
   // No server is called for a held or void lift, or any other that isn't to be billed.
-  claim if finding.verdict is not :overage(_) {
+  claim if is_put_off or finding.verdict is not :overage(_) {
     Billing.look_up never called and Photos.fetch never called and Billing.submit never called
   }
 

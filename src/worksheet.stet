@@ -63,12 +63,28 @@ const columns: List<Text> = [
 
 // A sheet for one `customer` still has everyone's rulings, since it replaces the day's decisions.
 pub fn to_csv(day: Schedule, findings: [Finding], customer: Str?) -> Text {
-  // The office sees every lift that's waiting for it, and no ruling is left off the next sheet.
+  // No ruling is left off the next sheet, whoever it's for.
   claim every finding in findings {
-    if finding.verdict is :flagged(_) | :held(_) | :void(_)
-        or finding.is_counted
-        or finding.is_refunded {
+    if finding.verdict is :void(_) or finding.is_counted or finding.is_refunded {
       any cells(listed, _) returned _ { listed == finding }
+    }
+  }
+
+  // The office sees every lift that's waiting for it, or every held one of the customer's.
+  claim every finding in findings {
+    if (customer is none and finding.verdict is :flagged(_) | :held(_))
+        or (finding.verdict is :held(bin) and customer == bin.customer) {
+      any cells(listed, _) returned _ { listed == finding }
+    }
+  }
+
+  // It's asked to decide nobody else's.
+  claim before cells(finding, shown) {
+    if customer is some(name) {
+      (shown is some(bin) and bin.customer == name)
+        or finding.verdict is :void(_)
+        or finding.is_counted
+        or finding.is_refunded
     }
   }
 
