@@ -1160,6 +1160,16 @@ test "a damaged entry is listed for the customer that its lift shows, and counte
   })
 }
 
+test "if the ledger's mark is half saved, a customer's bill still lists only their lifts" {
+  with_tool(() => {
+    decide([])
+    main_host().edit_disk(disk => { disk.syncs_before_failure = 1 })
+    run = run_command("{decided_bill} --customer garage")
+    expect run.exit_code == 1 and run.stdout.lines().size == 2 and Peers.photographed.is_empty()
+    expect run.stdout.contains("\nT7-105,3,garage,ledger_failed,")
+  })
+}
+
 const sheet_header =
   "lift_id,decision,bin_id,refunded,status,detail,time,tag,customer,distance_cm\n"
 
