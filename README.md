@@ -1,7 +1,8 @@
 # Bin Lift Reconciler
 `binlift` matches the trucks' lifts against the day's scheduled bins, flags those that match none,
 and bills each overage with its photo attached. Running it again bills no lift twice. The office can
-[rule on doubtful lifts](#ruling-on-doubtful-lifts) before they're billed.
+[rule on doubtful lifts](#ruling-on-doubtful-lifts) before they're billed, and
+[work on one customer at a time](#one-customer-at-a-time).
 
 ## Running it
 Build it with `stet release -o out/binlift`, and ship the whole of out/. A preview calls no server:
@@ -32,6 +33,7 @@ unnoticed.** The first can hide overages, and the second can get paid lifts bill
 |-|-|-|
 | `--tolerance CM` | 500 | How far from a bin a lift may be |
 | `--decisions FILE` | | Apply the office's decisions, and hold the overages that are left in doubt |
+| `--customer NAME` | | List and bill just this customer's lifts |
 | `--rate N` | 10 | The most requests a second to the billing server, retries included. An overage takes two |
 | `--patience N` | 5 | Stop calling once a server has failed for this many overages in a row |
 
@@ -63,7 +65,7 @@ The report goes to standard output, and its summary to standard error.
 | `review` | It was sent earlier, and the input no longer supports that charge. The office has to [refund it](#correcting-a-billed-day) |
 | `ledger_failed` | Its ledger entry couldn't be read or written. Mend that, or delete a damaged entry, and run again |
 
-The exit code is 1 if any lift has one of the last five statuses, 2 if the run couldn't start, 3 if
+The exit code is 1 if any listed lift has one of the last five statuses, 2 if the run couldn't start, 3 if
 the report couldn't be written, and otherwise 0. A run that exits with 2 has sent nothing, and leaves
 the ledger unchanged. `worksheet` exits with 0 even if lifts are held.
 
@@ -122,6 +124,34 @@ very first such run is refused, or is cut off before then, the ledger doesn't as
 **A deleted decision or a lost ledger goes unnoticed.** A lift whose row is gone is undecided again,
 so one that was void can be billed. A new ledger, or a backup from before the first decisions, accepts
 a `bill` without the option. So keep each day's decisions, as well as the ledger.
+
+## One customer at a time
+When a customer phones or closes their account, give any command `--customer NAME`. Still name all of
+the day's uploads. Each lift gets the same verdict as without the option, and bad input is refused
+whoever it concerns.
+
+    $ out/binlift preview example/schedule.csv example/lifts.csv --customer bakery
+    lift_id,bin_id,customer,status,detail
+    T7-101,1,bakery,paid,
+    T7-103,1,bakery,overage,
+    binlift: 2 lifts, 1 paid, 1 overage
+
+NAME is trimmed, and has to be spelled exactly as in the schedule, or the run stops with exit code 2.
+So settle a closing account before you take it off the day's schedule.
+
+- **The report** lists the lifts that show that customer, void ones included. The summary and the exit
+  code go by the lifts that are listed.
+- **`bill`** bills only their overages, and a later run without the option bills the rest. It also
+  lists a lift that was sent as their charge and is now `review` or `refunded`, whoever it shows now.
+  If lifts that aren't listed need attention, a line on standard error counts them. **If that has any
+  `ledger_failed`, one may hide a charge to this customer,** and a run without the option lists them.
+- **The worksheet** has only their lifts to decide. A flagged lift is theirs if its suggested bin is.
+  It also carries over everyone's decisions and refunded marks, so that it can replace the day's file
+  in [the usual routine](#ruling-on-doubtful-lifts). **Leave those rows in,** and if the day already
+  has decisions, print it as in step 4:
+
+      $ out/binlift worksheet example/schedule.csv example/lifts.csv --decisions decisions.csv \
+          --customer bakery > next.csv && mv next.csv decisions.csv
 
 ## The servers
 | Server | Request | Answer |
@@ -183,6 +213,10 @@ Proved, for the bins, lifts and decisions as they were read from the files:
   bin's tag or the office counted it.
 - Only overages that aren't held are submitted, each for the customer whose bin it counts against.
   No server is called for any other lift.
+- With `--customer`, nobody else is charged, and no server is called for anyone else's lift. A name
+  that isn't on the schedule stops the run. The report has just the lifts that
+  [concern that customer](#one-customer-at-a-time), in order, and without the option it has them all.
+  Who's listed when the ledger's mark can't be saved, and the count of the rest, are only tested.
 - A run with `--decisions` calls no server until it has saved the ledger's mark to disk, and one
   without calls none unless it has looked for the mark and found none. That both use the same file,
   and that a run which exits with 2 leaves the ledger unchanged, are only tested.
@@ -197,10 +231,10 @@ Proved, for the bins, lifts and decisions as they were read from the files:
   date. The charge counts as not made only if each attempt wasn't sent or got a 4xx other than 409,
   and as made only on a receipt that names the lift.
 - Every overage ends with a status that says it's billed, with one that needs attention, or as
-  `refunded`.
-- A run that got started exits with 3 if writing its report failed, and otherwise with 1 if a lift
-  needs attention, or 0. A worksheet that was written exits with 0. A run that stops at its files,
-  URLs, tokens or ledger folder exits with 2, and has sent nothing.
+  `refunded`. With `--customer`, the report shows that only for the lifts that it lists.
+- A run that got started exits with 3 if writing its report failed, and otherwise with 1 if a listed
+  lift needs attention, or 0. A worksheet that was written exits with 0. A run that stops at its
+  files, customer, URLs, tokens or ledger folder exits with 2, and has sent nothing.
 
 **No lift is billed twice** is proved of the real billing code, run against a model of the ledger
 and the billing server (src/retries.stet). That covers any number of runs, with schedules and
@@ -216,11 +250,11 @@ ledger, nothing else changes it, and its disk keeps what has been synced: a lift
 - An attempt at a charge arrives within 45 minutes of its start, or never, and nobody sets the clock
   back. A machine that falls asleep after an attempt has started, but before it has left, breaks this.
 
-Only tested: reading the files, each request's path (so that a photo or a look-up is for the right
-lift), that a compressed image is no photo, the time limits, the ledger's file names, contents and
-lock, the report's text, the worksheet's rows and that it can be passed back, which statuses need no
-attention, that good input is accepted, and that an overage does get billed when the servers work.
-`--rate` and `--patience` are proved to reach the code that uses them, and obeying them is only
-tested. The whole program is tested against simulated servers with the faults above and two runs at
-once, and by killing it during a day of 100,000 bins. It hasn't been run against a real photo or
-billing server.
+Only tested: reading the files and trimming NAME, each request's path (so that a photo or a look-up
+is for the right lift), that a compressed image is no photo, the time limits, the ledger's file
+names, contents and lock, the report's text, the worksheet's rows and that it can be passed back
+(with `--customer` too), which statuses need no attention, that good input is accepted, and that an
+overage does get billed when the servers work. `--rate` and `--patience` are proved to reach the
+code that uses them, and obeying them is only tested. The whole program is tested against simulated
+servers with the faults above and two runs at once, and by killing it during a day of 100,000 bins.
+It hasn't been run against a real photo or billing server.
