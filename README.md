@@ -194,7 +194,7 @@ entry never comes up for `review`, and may have been billed even though it's rep
 `flagged`, `void`, `held` or `not_billed`. So if you correct such a day, check its charges by hand.
 
 ## What's proved, and what's only tested
-Proved, for the bins, lifts and decisions as they were read from the files:
+Proved of the verdicts, for the options, bins, lifts and decisions as they were read:
 - Each uploaded lift gets exactly one verdict, however often it was uploaded. They're taken earliest
   first, and by id in a tie. Two different events with one id stop the run.
 - Lifts that are 24 hours or more apart are never counted against one schedule, and that check
@@ -211,27 +211,29 @@ Proved, for the bins, lifts and decisions as they were read from the files:
 - Lifts are doubted and held just as [described above](#ruling-on-doubtful-lifts), with `--decisions`
   or in a worksheet, and otherwise never. So with the option, a lift is only billed if it read its
   bin's tag or the office counted it.
+
+Proved of `bill`:
 - Only overages that aren't held are submitted, each for the customer whose bin it counts against.
   No server is called for any other lift.
-- With `--customer`, nobody else is charged, and no server is called for anyone else's lift. A name
-  that isn't on the schedule stops the run. The report has just the lifts that
-  [concern that customer](#one-customer-at-a-time), in order, and without the option it has them all.
-  Who's listed when the ledger's mark can't be saved, and the count of the rest, are only tested.
-- A run with `--decisions` calls no server until it has saved the ledger's mark to disk, and one
-  without calls none unless it has looked for the mark and found none. That both use the same file,
-  and that a run which exits with 2 leaves the ledger unchanged, are only tested.
-- A lift whose ledger entry is for a charge that's no longer due isn't sent. It's `refunded` if it's
-  marked so, and otherwise for `review`, and no other lift has those statuses.
-- A charge is submitted only after its lift's photo was fetched, and is passed on with that photo.
-- The JSON that's sent for a charge has its lift's id and time, its bin's id and customer, and its
-  photo, all unchanged. The names of its fields are only tested.
-- A charge is submitted only after a look-up said that the billing server had none, and after it was
-  recorded in the ledger. The ledger had no entry for that lift, or the same charge as unconfirmed.
-- Every attempt at a charge has its lift's key, and starts within 15 minutes of the look-up, by the
-  date. The charge counts as not made only if each attempt wasn't sent or got a 4xx other than 409,
-  and as made only on a receipt that names the lift.
-- Every overage ends with a status that says it's billed, with one that needs attention, or as
-  `refunded`. With `--customer`, the report shows that only for the lifts that it lists.
+- With `--customer`, nobody else is charged, and no server is called for anyone else's lift.
+- A run with `--decisions` calls no server until it has saved needs-decisions.txt to disk. A run
+  without the option calls none unless it has looked for that file and found none.
+- A lift that the ledger has as sent, but whose charge is no longer due, isn't sent again. It's
+  `refunded` if it's marked so, and otherwise for `review`. No other lift has those statuses.
+- A charge is submitted only after its lift's photo was fetched. Its JSON has that photo, its lift's
+  id and time, and its bin's id and customer, all unchanged.
+- A charge is submitted only after the billing server has said that it has none for the lift, and
+  after it has been recorded in the ledger. Before that, the ledger had either nothing for the lift,
+  or the same charge as unconfirmed.
+- Every attempt at a charge has its lift's key, and starts within 15 minutes of the look-up, counting
+  any time that the machine slept. The charge counts as not made only if each attempt wasn't sent or
+  got a 4xx other than 409, and as made only on a receipt that names the lift.
+- Every overage ends as `billed`, `already_billed` or `refunded`, or with a status that needs
+  attention. With `--customer`, the report shows that only for the lifts that it lists.
+
+Proved of the report and the exit code:
+- With `--customer`, a name that isn't on the schedule stops the run, and the report has just
+  [that customer's lifts](#one-customer-at-a-time), in order. Without it, the report has every lift.
 - A run that got started exits with 3 if writing its report failed, and otherwise with 1 if a listed
   lift needs attention, or 0. A worksheet that was written exits with 0. A run that stops at its
   files, customer, URLs, tokens or ledger folder exits with 2, and has sent nothing.
@@ -239,10 +241,17 @@ Proved, for the bins, lifts and decisions as they were read from the files:
 **No lift is billed twice** is proved of the real billing code, run against a model of the ledger
 and the billing server (src/retries.stet). That covers any number of runs, with schedules and
 decisions that change, lost answers, late or repeated charges, forgotten keys, failed writes, kills,
-power cuts and a ledger that's lost or replaced. So is this, as long as every run uses the same
-ledger, nothing else changes it, and its disk keeps what has been synced: a lift reported as
-`billed` or `already_billed` has been billed once, and one reported as `paid`, `flagged`, `void`,
-`held` or `not_billed` hasn't been, and has no charge on its way. The model assumes that:
+power cuts and a ledger that's lost or replaced.
+
+The model also proves that **`bill`'s statuses are true,** as long as every run uses the same ledger,
+nothing else changes it, and its disk keeps what has been synced. A lift that it reports as `billed`
+or `already_billed` has been billed once, though it may since have been refunded. One that it reports
+as `paid`, `flagged`, `void`, `held` or `not_billed` hasn't been billed, and has no charge on its way.
+**A preview or a worksheet doesn't say what has been billed,** since neither reads the ledger: after a
+correction, it can show a billed lift as `paid` or `void`.
+
+The model assumes that:
+- A lift keeps its id, and only `binlift` charges for it. Under a second id, it's another lift.
 - There's one run at a time. The ledger's lock sees to that, but not between two ledgers, and perhaps
   not between machines on a network share. That runs which overlap bill no lift twice is only tested.
 - The billing server does as [The servers](#the-servers) says, and a look-up sees every charge that it
@@ -250,11 +259,19 @@ ledger, nothing else changes it, and its disk keeps what has been synced: a lift
 - An attempt at a charge arrives within 45 minutes of its start, or never, and nobody sets the clock
   back. A machine that falls asleep after an attempt has started, but before it has left, breaks this.
 
-Only tested: reading the files and trimming NAME, each request's path (so that a photo or a look-up
-is for the right lift), that a compressed image is no photo, the time limits, the ledger's file
-names, contents and lock, the report's text, the worksheet's rows and that it can be passed back
-(with `--customer` too), which statuses need no attention, that good input is accepted, and that an
-overage does get billed when the servers work. `--rate` and `--patience` are proved to reach the
-code that uses them, and obeying them is only tested. The whole program is tested against simulated
-servers with the faults above and two runs at once, and by killing it during a day of 100,000 bins.
+Only tested:
+- **Input:** reading the command line and the files, trimming NAME, and that good input is accepted.
+- **Output:** that a lift's verdict is shown as the right status, which statuses need attention, the
+  report's text, the count of lifts that `--customer` leaves out, the worksheet's rows, and that a
+  worksheet can be passed back.
+- **The servers:** that an overage does get billed when they work, each request's server and path (so
+  that a photo or a look-up is for the right lift), the names of a charge's fields, that a compressed
+  image is no photo, and the time limits. `--rate` and `--patience` are proved to reach the code that
+  uses them, and obeying them is only tested.
+- **The ledger:** its file names, contents and lock, and that a run which exits with 2 leaves it
+  unchanged. If saving needs-decisions.txt fails partway, it's proved that nothing is sent, but that
+  run's statuses, and which lifts it lists, are only tested.
+
+The whole program is tested against simulated servers with the faults above and two runs at once,
+and by killing it during a day of 100,000 bins.
 It hasn't been run against a real photo or billing server.
