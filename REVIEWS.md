@@ -72,3 +72,63 @@ first four aren't warned of in README.md.
 - **One lift dated 1970 stops the whole day,** even if it's void, until the upload is edited.
 - **Five lifts in a row whose photos always get a 500 block every later overage,** in each run, until
   `--patience` is raised.
+
+## 2027-01-07, of 882e512
+The code is the same as in the review above, so its three bugs stand. I looked where it didn't, again
+with the built program and stand-in servers:
+- **Connections:** a charge that's made and then cut off on a reused connection, followed by a 4xx or
+  by no server. Also early 413s, 1xx answers, odd receipts, surplus bytes after a photo, URLs with a
+  path, and https with good and bad certificates. Each token went only to its own server.
+- **The machine:** Ctrl-C, SIGTERM and SIGHUP during a look-up or a charge, closed or full outputs,
+  and failed syncs, renames, removals and locks in the ledger. A rerun always billed just the rest.
+- **Files:** pipes, links, the program's output as its input, decisions that change during a run,
+  spreadsheets' headings and numbers, ids such as `CON` and `-rf`, and odd names in the ledger.
+- **Size:** 500 charges took under a second, even with 300,000 old entries in the ledger. 2,000
+  photos of 2 MB took no more memory than 100, and 5,000 uploads took under a second.
+- **The release** builds as README.md says, and prints its previews and first worksheet.
+
+### Bugs
+Rows are shown as above, with the same bin and lift unless it says otherwise.
+
+1. **Good decisions are refused over the headings of the office's own columns.** It's minor, since
+   nothing is sent, and renaming a column gets past it.
+   - Input: decisions saved in Windows-1251, with the header
+     `lift_id,decision,bin_id,refunded,причина,заметка` ("reason" and "note") and the row
+     `L1,void,,,a,b`.
+   - Right: L1 is `void`, as it is if the file is saved in UTF-8. README.md says that only the four
+     columns are read, and NOTES.md that the others needn't be UTF-8.
+   - Seen: every command exits with 2, saying "two columns have the same name, on line 1", though no
+     two have. `αιτία,όνομα` in Windows-1253 does the same. Two columns that are both headed `note`
+     are refused too, though neither is read.
+
+### For the owner to decide
+I saw each of these. They follow the written rules or no rule covers them, but they can hurt. The
+first five end with exit code 0.
+- **A trial against a test billing server leaves its overages unbilled for good,** if it used the
+  real ledger. Run `bill`, change `BILLING_URL` to the real server, and run it again. L1 is
+  `already_billed`, and the real server is never called. Should a ledger belong to one server?
+- **Two customers' worksheets that are out at once lose each other's voids.** Print ann's and bob's
+  from the same decisions, and void a lift in each. Save ann's as the day's file and bill her, then do
+  the same for bob, and then bill the rest. Ann is charged for the lift that her report showed as
+  `void`. README.md warns of a deleted row, but here nobody deleted one. Should it say to finish one
+  worksheet before printing the next?
+- **A gateway's 404 can get a lift billed twice.** L1's charge is made, but its answer is lost. By the
+  rerun the key is forgotten, and the look-up gets an HTML page with a 404, as from a gateway during a
+  deployment. L1 is charged again, though the ledger has it as unconfirmed. README.md does require
+  true look-ups. Should a 404 have to name the lift, as a 200 does?
+- **A rerun that leaves out `--tolerance` bills lifts that were flagged.** Ann has used her one paid
+  lift, and another has no tag and is 400 cm from her bin. `bill --tolerance 200` flags it, and a plain
+  `bill` then charges for it. Should the ledger guard against that, as it does for `--decisions`?
+- **A `void` that's typed in the wrong column is ignored,** as in `L1,,void,`, and L1 is billed. Under
+  `status`, where the worksheet itself prints `void`, it's ignored too.
+- **Five photos that always get a 500 needn't be in a row to block the day.** With ten overages and
+  every other photo failing, the first run bills five. In the next, those no longer start the count
+  again, so a late upload's overage is "not tried". NOTES.md allows it, but README.md says "in a row".
+- **README.md has no step for a charge that "may have been billed", but wasn't.** After 503s and a
+  correction to bob, L1 is for `review` and bob is never billed. Only a `yes` under `refunded` clears
+  it, though there was nothing to refund.
+- **Two kinds of billing server can't finish a run.** If a receipt repeats the charge with its photo,
+  a 13 MiB photo leaves the lift `unconfirmed` in every run, since the answer is too large. If an https
+  server sends a 404 with no length and just hangs up, nothing is ever billed.
+- **Anything that's labelled as an image is attached as the photo,** such as an HTML page or gzip data
+  that comes as `image/jpeg` with no `Content-Encoding`.
