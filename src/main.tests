@@ -1240,3 +1240,57 @@ test "a bill for one customer and another at once bill each overage once" {
     expect_a_retry_to_finish()
   })
 }
+
+// Ann and Bob each have one lift, which is an overage.
+fn write_two_overages() {
+  write_rows("schedule.csv", bin_header, ["1,ann,A,0,0,0", "2,bob,B,9000,0,0"])
+  write_rows("lifts.csv", lift_header, [
+    "L1,2027-01-07T06:00:00Z,0,0,A",
+    "L2,2027-01-07T06:05:00Z,9000,0,B",
+  ])
+}
+
+fn lost_voids(lift_ids: Str) -> CommandResult {
+  CommandResult {
+    exit_code: 2,
+    stderr: "binlift: an earlier bill had these lifts as void,"
+      + " so the decisions have to void or count each one: {lift_ids}\n",
+  }
+}
+
+test "a void isn't lost when two worksheets are out at once" {
+  with_tool(() => {
+    write_two_overages()
+    anns = run_command("worksheet schedule.csv lifts.csv --customer ann").stdout + "L1,void,,,,,,,,"
+    bobs = run_command("worksheet schedule.csv lifts.csv --customer bob").stdout + "L2,void,,,,,,,,"
+    write_file("decisions.csv", anns)
+    expect_report("{decided_bill} --customer ann", 0, ["L1,1,ann,void,"])
+
+    write_file("decisions.csv", bobs)
+    before = ledger_files()
+    runs = [run_command("{decided_bill} --customer bob"), run_command(decided_bill)]
+    expect Peers.charges == []
+    expect runs == [lost_voids("L1"), lost_voids("L1")] and ledger_files() == before
+
+    write_file("decisions.csv", "{bobs}\nL1,void,,,,,,,,")
+    expect_report(decided_bill, 0, ["L1,1,ann,void,", "L2,2,bob,void,"])
+  })
+}
+
+test "a fresh worksheet that's saved over the decisions gets no void lift billed" {
+  with_tool(() => {
+    write_two_overages()
+    decide(["L1,void,,", "L2,void,,"])
+    expect_report("{decided_bill} --customer ann", 0, ["L1,1,ann,void,"])
+
+    write_file("decisions.csv", run_command("worksheet schedule.csv lifts.csv").stdout)
+    run = run_command(decided_bill)
+    expect Peers.charges == [] and run == lost_voids("L1, L2")
+
+    // A preview doesn't read the ledger.
+    expect_report(decided_preview, 0, ["L1,1,ann,overage,", "L2,2,bob,overage,"])
+
+    decide(["L1,count,1,", "L2,void,,"])
+    expect_report(decided_bill, 0, ["L1,1,ann,billed,", "L2,2,bob,void,"])
+  })
+}
