@@ -1,11 +1,9 @@
 # Notes
 
 ## Open questions
-- A worksheet with `--customer` also has every other lift that's already decided or marked refunded.
-  The routine replaces the day's decisions with the worksheet, so leaving those rows out would get a
-  void lift billed (rule 10). Is it all right that the office sees them there?
-- A damaged ledger entry doesn't say who was charged. If its lift shows somebody else, `bill
-  --customer` only counts it on standard error, and can exit with 0. Should it be listed instead?
+- Does a `count` make the ledger forget a void? Here it doesn't, so a lift that was ever void needs
+  its `count` row in every later `bill`. Otherwise, losing that row could charge the customer whose
+  lift was voided, though the office had counted it against somebody else's bin.
 
 ## Rules that must always hold
 1. A lift counts against at most one bin: the one that a `count` decision names, or else the nearest
@@ -28,6 +26,8 @@
 11. A run that exits with 2 has sent nothing, and leaves the ledger unchanged.
 12. With `--customer`, nobody else is charged, and no server is called for any other lift.
 13. A worksheet has every decision and refunded mark that it was given, whoever it's for.
+14. Once `bill` has started with a lift as void, no run on that ledger charges for it unless that
+    run's decisions count it.
 
 ## Other rules
 - An off-route lift is flagged and isn't billed. To bill it, list its bin with 0 paid lifts, or
@@ -79,8 +79,10 @@
 - `bill` has started once its files, URLs and tokens are accepted and it has the ledger. With
   `--decisions`, it then marks the ledger, even if it has nothing to bill. The mark covers every day
   and every customer.
-- If that mark can't be saved, nothing is sent. The exit code is 2 if the mark isn't there, and
-  otherwise every lift is `ledger_failed`.
+- The run's voids are saved after that mark. If either can't be saved, nothing is sent. The exit code
+  is 2 if the mark isn't there, and otherwise every lift is `ledger_failed`. A failing disk may keep
+  the save's hidden scratch file, which no run reads.
+- A `bill` that's refused for lack of `--decisions` also names its lifts that were void.
 - `--rate` counts within one run, so a run that starts as another ends can double it for a second.
 - For `--patience`, a failure is a call that ends with no whole answer, a 429 or a 5xx, or a charge
   or look-up that's left in doubt. A missing or compressed photo isn't one, nor is a refused charge,

@@ -121,9 +121,17 @@ any day, so that a rerun can't bill a held or void lift. The file needs-decision
 records that. It's saved once the input has been checked, and before any server is called. So if the
 very first such run is refused, or is cut off before then, the ledger doesn't ask for the option yet.
 
-**A deleted decision or a lost ledger goes unnoticed.** A lift whose row is gone is undecided again,
-so one that was void can be billed. A new ledger, or a backup from before the first decisions, accepts
-a `bill` without the option. So keep each day's decisions, as well as the ledger.
+**The ledger also remembers every void that `bill` has had,** whoever's it is, in the file voids.txt.
+Nothing is sent until that's saved. A later `bill`, for any customer, stops with exit code 2 if such a
+lift is in its uploads and is neither voided nor counted, and names each one. Only `count` takes a void
+back. Previews and worksheets don't read the ledger, so they show such a lift as undecided, and a
+worksheet may not list it. **Add its row to the decisions that were refused,** and don't go back to an
+older file, since a refused run's own voids aren't remembered.
+
+**A void that no `bill` has had, an older `count` that's saved over it, or a lost ledger goes
+unnoticed,** and the lift can be billed. Any other lift whose row is gone is undecided again. A new
+ledger, or a backup from before the first decisions, accepts a `bill` without the option. So keep each
+day's decisions, as well as the ledger.
 
 ## One customer at a time
 When a customer phones or closes their account, give any command `--customer NAME`. Still name all of
@@ -193,6 +201,9 @@ But only the ledger knows who was billed, and what's still unconfirmed. A lift t
 entry never comes up for `review`, and may have been billed even though it's reported as `paid`,
 `flagged`, `void`, `held` or `not_billed`. So if you correct such a day, check its charges by hand.
 
+If voids.txt is damaged, every `bill` stops with exit code 2. Restore it from a backup, or delete it.
+A void that it then lacks is forgotten until a `bill` has it again.
+
 ## What's proved, and what's only tested
 Proved of the verdicts, for the options, bins, lifts and decisions as they were read:
 - Each uploaded lift gets exactly one verdict, however often it was uploaded. They're taken earliest
@@ -218,6 +229,10 @@ Proved of `bill`:
 - With `--customer`, nobody else is charged, and no server is called for anyone else's lift.
 - A run with `--decisions` calls no server until it has saved needs-decisions.txt to disk. A run
   without the option calls none unless it has looked for that file and found none.
+- No server is called until each of the run's voids has been saved to disk, along with all that the
+  ledger had. If a lift that it had is neither void nor counted, no server is called at all. So such a
+  lift is charged for only if it's counted. That the next run reads the file that this one saved, and
+  that no other run is refused over voids, are only tested.
 - A lift that the ledger has as sent, but whose charge is no longer due, isn't sent again. It's
   `refunded` if it's marked so, and otherwise for `review`. No other lift has those statuses.
 - A charge is submitted only after its lift's photo was fetched. Its JSON has that photo, its lift's
@@ -269,8 +284,8 @@ Only tested:
   image is no photo, and the time limits. `--rate` and `--patience` are proved to reach the code that
   uses them, and obeying them is only tested.
 - **The ledger:** its file names, contents and lock, and that a run which exits with 2 leaves it
-  unchanged. If saving needs-decisions.txt fails partway, it's proved that nothing is sent, but that
-  run's statuses, and which lifts it lists, are only tested.
+  unchanged. If saving needs-decisions.txt or voids.txt fails, it's proved that nothing is sent, but
+  that run's statuses, and which lifts it lists, are only tested.
 
 The whole program is tested against simulated servers with the faults above and two runs at once,
 and by killing it during a day of 100,000 bins.

@@ -29,10 +29,31 @@ claim never uses files except [files.read, LedgerFolder.open, LedgerFolder.admit
 claim never uses network except [connect, settle.settle_all]
 claim before settle.settle_all { settle.settle_all never called }
 
-// Nothing is billed until the ledger has let the run in, knowing whether it has decisions.
-claim before settle.settle_all {
-  last LedgerFolder.admit(_, has_decisions) returned _
+// Nothing is billed until the ledger has let the run in, knowing its findings and whether it has
+// decisions.
+claim before settle.settle_all(findings, _, _) {
+  last LedgerFolder.admit(_, admitted, has_decisions) returned _
+    and admitted == findings
     and any cli.read<Options> returned options { has_decisions == (options.decisions is not none) }
+}
+
+// No server is called until every void is on disk, whoever's it is.
+claim before settle.settle_all(findings, _, _) {
+  every finding in findings {
+    if finding.verdict is :void(_) {
+      any LedgerFolder.save_voids(_, saved) returned _ { saved.has(finding.lift.id) }
+    }
+  }
+}
+
+// Nobody is charged for a lift that was once void, unless the office has counted it.
+claim before Billing.submit(charge, _, _) {
+  last LedgerFolder.read_voids returned known
+    and if known.has(charge.lift_id) {
+      any read_findings returned found {
+        any finding in found.findings { finding.lift.id == charge.lift_id and finding.is_counted }
+      }
+    }
 }
 
 // What's billed is the findings as they were read.
@@ -188,6 +209,10 @@ fn read_findings(schedule_file: cli.File, uploads: Uploads, options: Options) ->
     lifts.has_distinct_ids(ordered) and lifts.is_earliest_first(ordered)
   }
 
+  claim if succeeds and options.decisions is none {
+    every finding in result.findings { finding.verdict is not :void(_) }
+  }
+
   // A customer who's named is on the schedule.
   claim if succeeds and options.customer_name() is some(name) {
     any bin in result.day.bins { bin.customer == name }
@@ -275,7 +300,7 @@ fn bill(
     fail CannotStart { message: e.message }
   }
 
-  book.admit(has_decisions) catch e {
+  book.admit(findings, has_decisions) catch e {
     match e {
       LedgerError(refusal) => fail CannotStart { message: refusal.message }
       // It isn't safe to bill, and it's too late to say that the ledger is unchanged.

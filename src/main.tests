@@ -897,7 +897,10 @@ test "wherever a run with decisions is cut off, a rerun without them bills no he
       expect since.outgoing_calls("GET").is_empty() and since.outgoing_calls("POST").is_empty()
       expect not run.stdout.contains(",held,")
     } else {
-      expect run.exit_code != 2 and run_command(bill_command) == needs_decisions
+      refusal = needs_decisions.stderr.trim_end()
+        + if read_file("ledger/voids.txt") is none { "" } else { "; {were_void}: T7-104" }
+      expect run.exit_code != 2
+        and run_command(bill_command) == CommandResult { exit_code: 2, stderr: "{refusal}\n" }
     }
 
     expect run_command(decided_bill).exit_code == 1 and Peers.charges == [("T7-105", "garage")]
@@ -1250,12 +1253,11 @@ fn write_two_overages() {
   ])
 }
 
+const were_void =
+  "an earlier bill had these lifts as void, so the decisions have to void or count each one"
+
 fn lost_voids(lift_ids: Str) -> CommandResult {
-  CommandResult {
-    exit_code: 2,
-    stderr: "binlift: an earlier bill had these lifts as void,"
-      + " so the decisions have to void or count each one: {lift_ids}\n",
-  }
+  CommandResult { exit_code: 2, stderr: "binlift: {were_void}: {lift_ids}\n" }
 }
 
 test "a void isn't lost when two worksheets are out at once" {
@@ -1389,7 +1391,13 @@ test "wherever a bill is cut off, its voids are remembered if it called a server
     decide(["L1,void,,"])
     (since, before) = (checkpoint(), ledger_files())
     run = simulate(() => run_command(decided_bill))
-    if run.exit_code == 2 { expect ledger_files() == before }
+    if run.exit_code == 2 {
+      // A disk that fails a save can also refuse to remove its scratch file, which no run reads.
+      var files = ledger_files()
+      files.retain((path, _) => not path.ends_with(".saving~"))
+      expect files == before
+    }
+
     power_loss()
 
     decide([])
@@ -1413,5 +1421,19 @@ test "of two bills at once whose decisions differ, neither loses the other's voi
     decide([])
     expect run_command(decided_bill) == lost_voids(if runs[0].exit_code == 0 { "L1" } else { "L2" })
     expect Peers.charges.is_empty()
+  })
+}
+
+test "nothing is sent if the voids can't be saved" {
+  with_tool(() => {
+    write_two_overages()
+    decide(["L1,void,,"])
+
+    // The mark takes the first two syncs.
+    main_host().edit_disk(disk => { disk.syncs_before_failure = each(2, 3) })
+    since = checkpoint()
+    run = run_command(decided_bill)
+    expect run.exit_code == 1 and run.stderr == "binlift: 2 lifts, 2 ledger_failed\n"
+    expect run.stdout.contains("voids.txt") and since.outgoing_calls("GET").is_empty()
   })
 }

@@ -158,3 +158,12 @@ expected = {"paid": BINS, "refunded": len(OVERAGES), "void": BINS - 1, "billed":
 assert code == 0 and statuses == expected, statuses
 assert run(*bill) == (2, [])
 assert charges - before == {"lost-1": 1}, charges - before
+
+# A fresh worksheet is saved over the decisions. The refusal names every void, however many.
+with open("decisions.csv", "w") as decisions:
+    subprocess.run([env["PROGRAM"], "worksheet", *day], stdout=decisions, check=True, timeout=120)
+before = charges.copy()
+refusal = subprocess.run([*bill, *for_one], env=env, capture_output=True, text=True, timeout=120)
+assert (refusal.returncode, refusal.stdout) == (2, "") and charges == before
+named = refusal.stderr.rstrip().rpartition(": ")[2].split(", ")
+assert named == sorted(f"lost-{n}" for n in range(BINS) if n != 1), refusal.stderr[-200:]
