@@ -1437,3 +1437,51 @@ test "nothing is sent if the voids can't be saved" {
     expect run.stdout.contains("voids.txt") and since.outgoing_calls("GET").is_empty()
   })
 }
+
+test "an option that's given twice is refused by name, and nobody is billed" {
+  with_tool(() => {
+    write_two_overages()
+    write_rows("ann.csv", decision_header, ["L1,void,,"])
+    write_rows("bob.csv", decision_header, ["L2,void,,"])
+    before = ledger_files()
+    (option, one, other) = each(
+      ("--decisions", "ann.csv", "bob.csv"),
+      ("--customer", "ann", "bob"),
+      ("--tolerance", "200", "500"),
+      ("--ledger", "ledger", "other-ledger"),
+      ("--rate", "1", "10"),
+      ("--patience", "1", "5"),
+    )
+    is_for_all = option is "--decisions" | "--customer" | "--tolerance"
+    bill_name = if option == "--ledger" { "bill" } else { "bill --ledger ledger" }
+    for name in [bill_name, "preview", "worksheet"] {
+      if name != bill_name and not is_for_all { continue }
+
+      command = "{name} schedule.csv lifts.csv"
+      var ways: List<Text> = [
+        "{command} {option} {one} {option} {other}",
+        "{command} {option} {one} {option}={one}",
+      ]
+      if is_for_all { ways.push("{option}={one} {command} {option} {other}") }
+      for way in ways {
+        run = run_command(way)
+        expect Peers.charges == [] and ledger_files() == before
+        expect run.exit_code == 2 and run.stdout == ""
+        expect run.stderr.contains("{option} was given twice")
+      }
+    }
+  })
+}
+
+test "each option can be given once, and an upload twice" {
+  with_tool(() => {
+    write_two_overages()
+    decide(["L1,void,,"])
+    expect_report(
+      "{each("preview", "bill --ledger ledger --rate 5 --patience 5")} schedule.csv lifts.csv"
+        + " lifts.csv --tolerance 200 --decisions decisions.csv --customer ann",
+      0,
+      ["L1,1,ann,void,"],
+    )
+  })
+}
