@@ -37,6 +37,9 @@ unnoticed.** The first can hide overages, and the second can get paid lifts bill
 | `--rate N` | 10 | The most requests a second to the billing server, retries included. An overage takes two |
 | `--patience N` | 5 | Stop calling once a server has failed for this many overages in a row |
 
+An option that's given twice, even with the same value, stops any command with exit code 2. An upload
+may be named twice.
+
 ## Input
 Both kinds of file are CSV with a header, as in example/. Positions are whole centimetres on a flat
 grid such as UTM, up to a billion either way. A tag may be blank.

@@ -382,7 +382,7 @@ fn main() -> u8 {
     not LedgerFolder.admit returned _ and not LedgerFolder.admit failed HalfMarked(_)
   }
 
-  options = cli.read<Options>("binlift") catch e { return cli.report(e) }
+  options = cli.read<Options>("binlift", reject_repeats: true) catch e { return cli.report(e) }
   output = run(options) catch e { return finish(2, e.message) }
   io.write_stdout(output.text) catch e {
     return finish(3, "the report is incomplete: {e.unquoted()}")
