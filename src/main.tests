@@ -26,6 +26,7 @@ shared type Servers {
   is_overloaded: Bool = false,  // It bills each charge, but answers that it's busy for two hours.
   loses_answers: Bool = false,  // It bills each charge, and hangs up ten seconds later.
   gzipped: Set<Text> = Set(),   // the lifts whose frames it compresses
+  is_deploying: Bool = false,   // A gateway answers each look-up with a 404 page of its own.
 }
 
 Servers is Peers {
@@ -38,10 +39,11 @@ Servers is Peers {
         if @gzipped.has(lift) { compressed(frame) } else { frame }
       }
       ("billing", ["POST", "charges"]) => @charge(request)
-      ("billing", ["GET", "charges", lift]) if @has_billed(lift) => FakeResponse {
+      ("billing", ["GET", "charges", lift]) if not @is_deploying => FakeResponse {
+        status: if @has_billed(lift) { 200 } else { 404 },
         body: receipt(lift),
       }
-      else => FakeResponse { status: 404 }
+      else => FakeResponse { status: 404, body: "<html>Not Found</html>" }
     }
   }
 }
@@ -76,6 +78,7 @@ fn Servers.charge(edit self, request: PeerRequest) -> FakeResponse {
 }
 
 fn Servers.set_overloaded(edit self, is_overloaded: Bool) { @is_overloaded = is_overloaded }
+fn Servers.set_deploying(edit self, is_deploying: Bool) { @is_deploying = is_deploying }
 fn Servers.lose_answers(edit self, loses_answers: Bool) { @loses_answers = loses_answers }
 fn Servers.gzip_frames(edit self, lift_ids: [Text]) { @gzipped = Set.of(lift_ids) }
 fn Servers.has_billed(self, lift: Str) -> Bool { @charges.any(((billed, _)) => billed == lift) }
@@ -549,6 +552,28 @@ test "a lost ledger doesn't get a lift billed again, even once its key is forgot
         + "\n"
     )
     expect_a_retry_to_finish()
+  })
+}
+
+test "a gateway's 404 gets no lift billed, whatever the ledger holds" {
+  with_tool(() => {
+    write_two_overages()
+    Peers.lose_answers(true)
+    expect run_command("{bill_command} --customer ann").stderr.ends_with(", 1 unconfirmed\n")
+
+    wait(48h)
+    Peers.lose_answers(false)
+    Peers.set_deploying(true)
+    since = checkpoint()
+    expect_report(bill_command, 1, [
+      "L1,1,ann,unconfirmed,billing: the answer doesn't name the lift",
+      "L2,2,bob,not_billed,billing: the answer doesn't name the lift",
+    ])
+    expect run_command("{bill_command} --patience 1").stdout.contains(`not_billed,"not tried`)
+    expect since.outgoing_calls("POST").is_empty()
+
+    Peers.set_deploying(false)
+    expect_report(bill_command, 0, ["L1,1,ann,already_billed,", "L2,2,bob,billed,"])
   })
 }
 
