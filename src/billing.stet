@@ -64,11 +64,14 @@ fn confirms(response: web.Response, lift: LiftId) -> Bool {
   response.ok() and json.try_decode<Receipt>(body)?.lift_id == lift
 }
 
-spec fn is_receipt(response: web.Response, lift: LiftId) -> Bool {
-  200 <= response.status <= 299
-    and response.body.utf8() is some(body)
+spec fn is_about(response: web.Response, lift: LiftId) -> Bool {
+  response.body.utf8() is some(body)
     and json.try_decode<Receipt>(body) is some(receipt)
     and receipt.lift_id == lift
+}
+
+spec fn is_receipt(response: web.Response, lift: LiftId) -> Bool {
+  200 <= response.status <= 299 and is_about(response, lift)
 }
 
 // What README.md says that the billing server hasn't billed.
@@ -142,8 +145,11 @@ pub BillingServer is Billing {
   }
 
   fn look_up(self, lift: LiftId) -> Billing.look_up {
+    // Nothing is concluded from an answer that doesn't name the lift.
     claim if result is :absent {
-      any web.Client.send returned :response(response) { response.status == 404 }
+      any web.Client.send returned :response(response) {
+        response.status == 404 and is_about(response, lift)
+      }
     }
 
     claim if result is :present {
