@@ -28,6 +28,7 @@
 13. A worksheet has every decision and refunded mark that it was given, whoever it's for.
 14. Once `bill` has started with a lift as void, no run on that ledger charges for it unless that
     run's decisions count it.
+15. A charge is sent only after a look-up has named its lift as not billed.
 
 ## Other rules
 - An off-route lift is flagged and isn't billed. To bill it, list its bin with 0 paid lifts, or

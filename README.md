@@ -169,12 +169,16 @@ So settle a closing account before you take it off the day's schedule.
 |-|-|-|
 | Photo | `GET /lifts/ID/frame` | 200 with an `image/…` of up to 64 MiB, chunked or with its length |
 | Billing | `POST /charges`, with `Idempotency-Key: overage-ID` | 2xx with `{"lift_id": "ID"}`, or a 4xx other than 409 if nothing was billed |
-| Billing | `GET /charges/ID` | 200 with `{"lift_id": "ID"}`, or 404 if the lift hasn't been billed |
+| Billing | `GET /charges/ID` | 200 with `{"lift_id": "ID"}`, or 404 with the same if the lift hasn't been billed |
 
 A charge is JSON with `lift_id`, `customer`, `bin_id`, `time`, `photo_type` and `photo` (base64). The
 billing server sets the price. It has to bill once for each key, and remember a key for at least an
 hour. Each lift is looked up before it's charged for. A call is tried up to three times, for 30
 seconds each.
+
+**The billing server has to name the lift in a 404,** since a gateway can answer 404 too. Any other
+404 is a failed look-up: no charge is sent, and the detail is `billing: the answer doesn't name the
+lift`. So a server whose 404s don't name it gets nothing billed.
 
 An image with any `Content-Encoding` but `identity` counts as no photo. No charge is sent for that
 lift, and its detail is `no photo: the image came compressed`.
@@ -240,9 +244,9 @@ Proved of `bill`:
   `refunded` if it's marked so, and otherwise for `review`. No other lift has those statuses.
 - A charge is submitted only after its lift's photo was fetched. Its JSON has that photo, its lift's
   id and time, and its bin's id and customer, all unchanged.
-- A charge is submitted only after the billing server has said that it has none for the lift, and
-  after it has been recorded in the ledger. Before that, the ledger had either nothing for the lift,
-  or the same charge as unconfirmed.
+- A charge is submitted only after a look-up has got a 404 that names its lift, and after it has been
+  recorded in the ledger. Before that, the ledger had either nothing for the lift, or the same charge
+  as unconfirmed.
 - Every attempt at a charge has its lift's key, and starts within 15 minutes of the look-up, counting
   any time that the machine slept. The charge counts as not made only if each attempt wasn't sent or
   got a 4xx other than 409, and as made only on a receipt that names the lift.

@@ -58,10 +58,10 @@ data Receipt is Json { lift_id: Text }
 
 const not_named = "the answer doesn't name the lift"
 
-// A proxy or a wrong URL can answer 200 too, so the answer has to name the lift.
-fn confirms(response: web.Response, lift: LiftId) -> Bool {
+// A proxy or a wrong URL can answer 200 or 404 too, so the answer has to name the lift.
+fn names_lift(response: web.Response, lift: LiftId) -> Bool {
   body = response.body.utf8() else return false
-  response.ok() and json.try_decode<Receipt>(body)?.lift_id == lift
+  json.try_decode<Receipt>(body)?.lift_id == lift
 }
 
 spec fn is_about(response: web.Response, lift: LiftId) -> Bool {
@@ -158,9 +158,9 @@ pub BillingServer is Billing {
 
     sent = @api.send("/charges/{lift}", web.Request {})
     :response(response) = sent else return :unknown(sent.describe())
-    if confirms(response, lift) { return :present }
-    if response.status == 404 { return :absent }
-    :unknown(if response.ok() { not_named } else { "status {response.status}" })
+    if not response.ok() and response.status != 404 { return :unknown("status {response.status}") }
+    if not names_lift(response, lift) { return :unknown(not_named) }
+    if response.ok() { :present } else { :absent }
   }
 }
 
@@ -175,8 +175,9 @@ fn read_answer(sent: web.SendResult, lift: LiftId, may_be_billed: Bool) -> Billi
     return if may_be_billed { :unconfirmed(sent.describe()) } else { :unreachable(sent.describe()) }
   }
 
-  if confirms(response, lift) { return :accepted }
-  if response.ok() { return :unconfirmed(not_named) }
+  if response.ok() {
+    return if names_lift(response, lift) { :accepted } else { :unconfirmed(not_named) }
+  }
 
   status = "status {response.status}"
   if may_be_billed { return :unconfirmed(status) }

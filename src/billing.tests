@@ -108,10 +108,16 @@ test "a call is tried three times, for 30 seconds each" {
   for at in 1..3 { expect 30_000 <= times[at] - times[at - 1] < 31_000 }
 }
 
-test "only a receipt or a 404 answers a look-up" {
+test "only a receipt or a 404 that names the lift answers a look-up" {
   cases: List<(Reply, Billing.look_up)> = [
     (response(200, "", `{"lift_id":"L1"}`), :present),
-    (:status(404), :absent),
+    (response(404, "", `{"lift_id":"L1"}`), :absent),
+    (response(404, "", `{ "error": "no such charge", "lift_id": "L1" }`), :absent),
+    (:status(404), :unknown("the answer doesn't name the lift")),
+    (response(404, "", "<html>No /charges/L1"), :unknown("the answer doesn't name the lift")),
+    (response(404, "", `{"error":"no route"}`), :unknown("the answer doesn't name the lift")),
+    (response(404, "", `{"lift_id":"l1"}`), :unknown("the answer doesn't name the lift")),
+    (response(410, "", `{"lift_id":"L1"}`), :unknown("status 410")),
     (:status(500), :unknown("status 500")),
     (response(200, "", "<html>"), :unknown("the answer doesn't name the lift")),
   ]
