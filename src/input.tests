@@ -134,3 +134,30 @@ test "damaged input is read or refused, and never panics" (position: u8, new_byt
   bytes[Int(position) % bytes.size] = new_byte
   _ = lifts_problem(bytes.utf8_lossy())
 }
+
+// Each row is one tag, first as the worksheet shows it. No two rows are the same tag.
+const tag_spellings: List<List<Text>> = [
+  ["TÖ-17", "tö-17", "Tö-17"],
+  ["TO-17", "to-17"],
+  ["TÓ-17", "tó-17"],
+  ["TO\u{308}-17", "to\u{308}-17"],
+  ["ΔΕΣ", "δες", "δεσ"],
+  ["БАК", "бак"],
+  ["GROSS", "groß", "gross"],
+  ["KIR", "kır", "kir"],
+  ["KİR"],
+]
+
+test "two tags are one just if they're the same in capitals" {
+  for row, ones in tag_spellings {
+    for one in ones {
+      expect parse_lifts("{lift_header}a,1970-01-01T00:00:00Z,0,0,{one}")[0].reading.tag == ones[0]
+      for other_row, others in tag_spellings {
+        for other in others {
+          expect schedule_problem("{bin_header}1,ann,{one},0,0,0\n2,bob,{other},9000,0,0")
+            == if row == other_row { "two bins have the tag {ones[0]}" } else { "" }
+        }
+      }
+    }
+  }
+}

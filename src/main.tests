@@ -1510,3 +1510,26 @@ test "each option can be given once, and an upload twice" {
     )
   })
 }
+
+test "a tag matches its bin in either case, in any alphabet, but its accents count" {
+  with_tool(() => {
+    write_rows("schedule.csv", bin_header, ["1,ann,TÖ-17,0,0,1", "2,bob,δε-4,9000,0,0"])
+    write_rows("lifts.csv", lift_header, [
+      "L1,2027-01-07T06:00:00Z,0,0,tö-17",
+      "L2,2027-01-07T06:00:10Z,30,40,TÖ-17",
+      "L3,2027-01-07T06:02:00Z,0,0,to-17",
+      "L4,2027-01-07T06:05:00Z,9000,0,ΔΕ-4",
+      "L5,2027-01-07T06:09:00Z,1000,0,δε-4",
+    ])
+    expect_worksheet(
+      "",
+      "",
+      sheet_header + """
+        L2,,1,,held,repeat,2027-01-07T06:00:10.000Z,TÖ-17,ann,50
+        L3,,1,,flagged,the tag isn't on the schedule,2027-01-07T06:02:00.000Z,TO-17,ann,0
+        L5,,2,,flagged,the bin with this tag is beyond the tolerance,2027-01-07T06:09:00.000Z,ΔΕ-4,bob,8000
+
+        """,
+    )
+  })
+}
