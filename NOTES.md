@@ -41,12 +41,14 @@
   review. So a customer can have more charges than overages, until the office refunds them.
 - A customer's paid lifts are the sum over all of their bins, so a skipped bin covers an extra lift
   of another.
-- Case is Unicode's, in which ß is ss, so "Weiß" and "Weiss" can't be on one schedule. The Turkish
-  pairs ı/I and i/İ count as case too, but "Kır" and "Kir" are two customers.
+- A name's case is Unicode's, in which ß is ss, so "Weiß" and "Weiss" can't be on one schedule. The
+  Turkish pairs ı/I and i/İ count as case too, but "Kır" and "Kir" are two customers.
 - A customer's earliest lifts are the paid ones, and the rest are overages. Lifts at the same time
   go by id. The report is in that order too.
 - A lift with no tag can match any bin, whether or not that bin has a tag.
-- Spaces around a cell are ignored, and so is the case of a tag.
+- Spaces around a cell are ignored.
+- In a tag, ß is SS, and both ı and i are I. An accent that's typed as a character of its own makes
+  another tag, though it looks the same.
 - A time is read to the microsecond, and is sent and shown in UTC.
 - An event that was uploaded twice counts once. Two different events with one id, a repeated bin id,
   a tag on two bins or any bad row stop the run before it sends anything.

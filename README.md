@@ -42,7 +42,8 @@ may be named twice.
 
 ## Input
 Both kinds of file are CSV with a header, as in example/. Positions are whole centimetres on a flat
-grid such as UTM, up to a billion either way. A tag may be blank.
+grid such as UTM, up to a billion either way. A tag may be blank. Two tags are one if they're the
+same in Unicode's capitals, which is how the worksheet shows them. Accents still count.
 - **The schedule** has `bin_id` (a whole number), `customer`, `tag`, `x_cm`, `y_cm` and `paid_lifts`.
 - **An upload** has `lift_id`, `time` (RFC 3339), `x_cm`, `y_cm` and `tag`. An id is 1 to 200 letters,
   digits, `-` or `_`, and has to be unique across all trucks and days.

@@ -42,10 +42,10 @@ pub Repeated is Shown {
 // This only trims ASCII, so cells of free text go through `unicode.trim` as well.
 const trimmed = csv.RecordOptions { trim_cells: true }
 
-// Tags are usually hexadecimal, which readers and office software write in either case.
+// Readers and office software write a tag in either case.
 fn read_tag(cell: Str) -> Text? {
   tag = unicode.trim(cell)
-  if tag.is_empty() { none } else { tag.upper_ascii() }
+  if tag.is_empty() { none } else { unicode.upper(tag) }
 }
 
 pub fn parse_schedule(text: Str) -> Schedule {
