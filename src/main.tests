@@ -1533,3 +1533,41 @@ test "a tag matches its bin in either case, in any alphabet, but its accents cou
     )
   })
 }
+
+test "the office's own headings needn't be UTF-8" {
+  with_tool(() => {
+    write_two_overages()
+
+    // This is "причина,заметка" in Windows-1251.
+    headings = codec.from_hex("eff0e8f7e8ede02ce7e0ece5f2eae0") else panic("that is hexadecimal")
+    write_file("decisions.csv", concat([
+      "lift_id,decision,bin_id,refunded,",
+      headings,
+      "\nL1,void,,,a,b\n",
+    ]))
+    expect_report(decided_preview, 0, ["L1,1,ann,void,", "L2,2,bob,overage,"])
+  })
+}
+
+test "columns that aren't read may share a heading, but one that's read can't be there twice" {
+  with_tool(() => {
+    write_rows("schedule.csv", "note,bin_id,customer,tag,x_cm,y_cm,paid_lifts,note\n", [
+      "gate,1,ann,A,0,0,0,dog",
+      ",2,bob,B,9000,0,0,",
+    ])
+    write_rows("lifts.csv", "lift_id,time,x_cm,y_cm,tag,spare,spare\n", [
+      "L1,2027-01-07T06:00:00Z,0,0,A,1,2",
+      "L2,2027-01-07T06:05:00Z,9000,0,B,3,4",
+    ])
+    write_rows("decisions.csv", "lift_id,note,decision,bin_id,refunded,note\n", [
+      "L1,she phoned,void,,,see the photo",
+    ])
+    expect_report(decided_preview, 0, ["L1,1,ann,void,", "L2,2,bob,overage,"])
+
+    write_rows("rulings.csv", "lift_id,decision,bin_id,refunded,decision\n", ["L1,void,1,,count"])
+    expect_refusal(
+      "schedule.csv lifts.csv --decisions rulings.csv",
+      "rulings.csv: two columns have the same name, on line 1",
+    )
+  })
+}
