@@ -1,5 +1,6 @@
 // These tests run the real main on a simulated machine, with the files of README.md's example.
 import codec
+import csv
 import gzip
 import tasks
 import server/scenarios {
@@ -1569,5 +1570,52 @@ test "columns that aren't read may share a heading, but one that's read can't be
       "schedule.csv lifts.csv --decisions rulings.csv",
       "rulings.csv: two columns have the same name, on line 1",
     )
+  })
+}
+
+// An office's own column, or a second copy of one that's read. It goes before the column `at`.
+type AddedHeading = note | padded_note | blank | space | capitals | read(u8) | padded_read(u8)
+data AddedColumn { at: u8, heading: AddedHeading }
+
+table InputFile | path: Str       | text: Str {
+  schedule      | "schedule.csv"  | "bin_id,customer,tag,x_cm,y_cm,paid_lifts\n1,ann,A,0,0,0"
+  upload        | "lifts.csv"     | "lift_id,time,x_cm,y_cm,tag\nL1,2027-01-07T06:00:00Z,0,0,A"
+  decisions     | "decisions.csv" | "lift_id,decision,bin_id,refunded\nL1,void,,"
+}
+
+test "added columns change nothing in any file, unless one repeats a column that's read" (
+  file: InputFile,
+  added: List<AddedColumn>,
+  is_padded: Bool,
+) {
+  with_tool(() => {
+    for plain in InputFile.all { write_file(plain.path, plain.text) }
+
+    rows = csv.rows(file.text, ',')
+    var headings = rows[0].map(name => if is_padded { " {name}\t" } else { name })
+    var cells = copy rows[1]
+    for column in added {
+      at = Int(column.at) % (headings.size + 1)
+      cells.insert(at, "7")
+      headings.insert(at, match column.heading {
+        :note => "note"
+        :padded_note => " note\t"
+        :blank => ""
+        :space => " "
+        :capitals => "LIFT_ID"
+        :read(which) => rows[0][Int(which) % rows[0].size]
+        :padded_read(which) => " {rows[0][Int(which) % rows[0].size]}\t"
+      })
+    }
+
+    write_file(file.path, "{headings.join(",")}\n{cells.join(",")}\n")
+    if added.any(column => column.heading is :read(_) | :padded_read(_)) {
+      expect run_command(decided_preview) == CommandResult {
+        exit_code: 2,
+        stderr: "binlift: {file.path}: two columns have the same name, on line 1\n",
+      }
+    } else {
+      expect_report(decided_preview, 0, ["L1,1,ann,void,"])
+    }
   })
 }
