@@ -48,6 +48,9 @@ same in Unicode's capitals, which is how the worksheet shows them. Accents still
 - **An upload** has `lift_id`, `time` (RFC 3339), `x_cm`, `y_cm` and `tag`. An id is 1 to 200 letters,
   digits, `-` or `_`, and has to be unique across all trucks and days.
 
+Other columns aren't read, and may share a heading, here and in the decisions. A column that's read
+can't be there twice.
+
 Spell each customer's name one way. Every command refuses a schedule with two names that, once
 trimmed, differ only in case, or in whether an accented letter is one character or two. **Any other
 difference makes two customers,** who don't share paid lifts, as with "Cafe" and "Café".

@@ -1,6 +1,7 @@
 // What the office has ruled on a day's lifts, and how that's read from CSV.
 import csv
 import unicode
+import ./columns
 import ./lifts { Lift }
 import ./schedule { Bin, BinId }
 
@@ -35,7 +36,7 @@ pub fn parse(text: Str, bins: [Bin], uploaded: [Lift]) -> Decisions {
   for at, bin in bins { positions[bin.id] = at }
 
   var decisions = Decisions()
-  for untrimmed in csv.decode<Row>(text, ',', from_worksheet) {
+  for untrimmed in columns.decode<Row>(text, from_worksheet) {
     row = untrimmed.trimmed()
     if row.lift_id == "" and row.decision == "" and row.refunded == "" { continue }
     if not lift_ids.has(row.lift_id) { fail row.bad("isn't in the uploads") }

@@ -1,6 +1,7 @@
 // Reads the schedule and the trucks' uploads from CSV.
 import csv
 import unicode
+import ./columns
 import ./lifts { Lift, LiftId }
 import ./names
 import ./schedule {
@@ -49,7 +50,7 @@ fn read_tag(cell: Str) -> Text? {
 }
 
 pub fn parse_schedule(text: Str) -> Schedule {
-  bins = csv.decode<BinRow>(text, ',', trimmed).map(row => Bin {
+  bins = columns.decode<BinRow>(text, trimmed).map(row => Bin {
     id: row.bin_id,
     customer: unicode.trim(row.customer),
     tag: read_tag(row.tag),
@@ -102,7 +103,7 @@ fn check_spellings(bins: [Bin]) {
 }
 
 pub fn parse_lifts(text: Str) -> List<Lift> {
-  csv.decode<LiftRow>(text, ',', trimmed).map(row => Lift {
+  columns.decode<LiftRow>(text, trimmed).map(row => Lift {
     id: row.lift_id,
     time: row.time,
     reading: Reading { position: Position { x: row.x_cm, y: row.y_cm }, tag: read_tag(row.tag) },
