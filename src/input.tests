@@ -163,6 +163,6 @@ test "two tags are one just if they're the same in capitals" {
 }
 
 test "a row may be of any length" {
-  remark = "x".repeat(2 << 20)
-  expect parse_lifts("note,{lift_header}{remark},a,1970-01-01T00:00:00Z,0,0,").size == 1
+  (heading, remark) = (each("note", "other"), "x".repeat(2 << 20))
+  expect parse_lifts("note,{heading},{lift_header}{remark},,a,1970-01-01T00:00:00Z,0,0,").size == 1
 }
