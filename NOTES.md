@@ -4,6 +4,8 @@
 - Does a `count` make the ledger forget a void? Here it doesn't, so a lift that was ever void needs
   its `count` row in every later `bill`. Otherwise, losing that row could charge the customer whose
   lift was voided, though the office had counted it against somebody else's bin.
+- A charge that's answered with 408 or 499 is left `unconfirmed`, though README.md and the rule below
+  take any 4xx but 409 to mean that nothing was billed. Should it be `not_billed`?
 
 ## Rules that must always hold
 1. A lift counts against at most one bin: the one that a `count` decision names, or else the nearest
@@ -26,8 +28,9 @@
 11. A run that exits with 2 has sent nothing, and leaves the ledger unchanged.
 12. With `--customer`, nobody else is charged, and no server is called for any other lift.
 13. A worksheet has every decision and refunded mark that it was given, whoever it's for.
-14. Once `bill` has started with a lift as void, no run on that ledger charges for it unless that
-    run's decisions count it.
+14. Once `bill` has had a lift as void, no run on that ledger charges for it unless that run's
+    decisions count it. A `bill` has had its voids once it has saved them, which a refused one
+    doesn't (rule 11).
 15. A charge is sent only after a look-up has named its lift as not billed.
 
 ## Other rules

@@ -132,13 +132,14 @@ very first such run is refused, or is cut off before then, the ledger doesn't as
 Nothing is sent until that's saved. A later `bill`, for any customer, stops with exit code 2 if such a
 lift is in its uploads and is neither voided nor counted, and names each one. Only `count` takes a void
 back. Previews and worksheets don't read the ledger, so they show such a lift as undecided, and a
-worksheet may not list it. **Add its row to the decisions that were refused,** and don't go back to an
+worksheet may not list it. **Rule on it in the decisions that were refused,** and don't go back to an
 older file, since a refused run's own voids aren't remembered.
 
 **A void that no `bill` has had, an older `count` that's saved over it, or a lost ledger goes
-unnoticed,** and the lift can be billed. Any other lift whose row is gone is undecided again. A new
-ledger, or a backup from before the first decisions, accepts a `bill` without the option. So keep each
-day's decisions, as well as the ledger.
+unnoticed,** and the lift can be billed. So does a void whose `bill` stopped before it had saved
+voids.txt, or was run with a release that didn't keep that file. Any other lift whose row is gone is
+undecided again. A new ledger, or a backup from before the first decisions, accepts a `bill` without
+the option. So keep each day's decisions, as well as the ledger.
 
 ## One customer at a time
 When a customer phones or closes their account, give any command `--customer NAME`. Still name all of
