@@ -1,12 +1,5 @@
 # Notes
 
-## Open questions
-- Does a `count` make the ledger forget a void? Here it doesn't, so a lift that was ever void needs
-  its `count` row in every later `bill`. Otherwise, losing that row could charge the customer whose
-  lift was voided, though the office had counted it against somebody else's bin.
-- A charge that's answered with 408 or 499 is left `unconfirmed`, though README.md and the rule below
-  take any 4xx but 409 to mean that nothing was billed. Should it be `not_billed`?
-
 ## Rules that must always hold
 1. A lift counts against at most one bin: the one that a `count` decision names, or else the nearest
    that qualifies, and the lower id in a tie. A void lift counts against none.
@@ -61,8 +54,8 @@
   customer that it shows and the one that it was sent for, as the name was spelled then.
 - Once such a lift is refunded, any charge that's due for it is the office's to raise by hand.
 - A charge that the billing server refused the first time leaves no trace, so it can be billed to
-  another customer once the schedule is corrected. That takes a 4xx other than 409, or no connection,
-  at every attempt. Any 5xx leaves the charge unconfirmed, even one that asks for a wait.
+  another customer once the schedule is corrected. That takes no connection, or a 4xx other than 408,
+  409 or 499, at every attempt. Any 5xx leaves the charge unconfirmed, even one that asks for a wait.
 - If a run is held up for 15 minutes in the middle of an overage, as when the machine sleeps, it
   leaves that overage for the next run.
 - In the report and the worksheet, a cell that a spreadsheet would run as a formula gets a `'` in

@@ -130,8 +130,8 @@ very first such run is refused, or is cut off before then, the ledger doesn't as
 
 **The ledger also remembers every void that `bill` has had,** whoever's it is, in the file voids.txt.
 Nothing is sent until that's saved. A later `bill`, for any customer, stops with exit code 2 if such a
-lift is in its uploads and is neither voided nor counted, and names each one. Only `count` takes a void
-back. Previews and worksheets don't read the ledger, so they show such a lift as undecided, and a
+lift is in its uploads and is neither voided nor counted, and names each one. So a lift that was ever void
+needs its `void` or `count` row in every later `bill` that has it. Previews and worksheets don't read the ledger, so they show such a lift as undecided, and a
 worksheet may not list it. **Rule on it in the decisions that were refused,** and don't go back to an
 older file, since a refused run's own voids aren't remembered.
 
@@ -173,13 +173,13 @@ So settle a closing account before you take it off the day's schedule.
 | Server | Request | Answer |
 |-|-|-|
 | Photo | `GET /lifts/ID/frame` | 200 with an `image/…` of up to 64 MiB, chunked or with its length |
-| Billing | `POST /charges`, with `Idempotency-Key: overage-ID` | 2xx with `{"lift_id": "ID"}`, or a 4xx other than 409 if nothing was billed |
+| Billing | `POST /charges`, with `Idempotency-Key: overage-ID` | 2xx with `{"lift_id": "ID"}`, or a 4xx other than 408, 409 or 499 if nothing was billed |
 | Billing | `GET /charges/ID` | 200 with `{"lift_id": "ID"}`, or 404 with the same if the lift hasn't been billed |
 
 A charge is JSON with `lift_id`, `customer`, `bin_id`, `time`, `photo_type` and `photo` (base64). The
 billing server sets the price. It has to bill once for each key, and remember a key for at least an
 hour. Each lift is looked up before it's charged for. A call is tried up to three times, for 30
-seconds each.
+seconds each. A charge that gets 408 or 499 stays `unconfirmed`, since a gateway may have passed it on.
 
 **The billing server has to name the lift in a 404,** since a gateway can answer 404 too. Any other
 404 is a failed look-up: no charge is sent, and the detail is `billing: the answer doesn't name the
