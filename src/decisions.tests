@@ -1,15 +1,12 @@
 import ./input
-
-const header = "lift_id,decision,bin_id,refunded\n"
+import ./samples { bin_header, decision_header, lift_header }
 
 fn bins() -> List<Bin> {
-  input.parse_schedule(
-    "bin_id,customer,tag,x_cm,y_cm,paid_lifts\n7,ann,A,0,0,1\n3,bob,B,900,0,1"
-  ).bins
+  input.parse_schedule("{bin_header}7,ann,A,0,0,1\n3,bob,B,900,0,1").bins
 }
 
 fn read(text: Str) -> Decisions {
-  var upload = "lift_id,time,x_cm,y_cm,tag\n"
+  var upload = "{lift_header}"
   for id in ["a", "b", "c", "-d", "007"] { upload.add("{id},2027-01-04T06:00:00Z,0,0,\n") }
   parse(text, bins(), input.parse_lifts(upload))
 }
@@ -25,16 +22,17 @@ test "the words may be in any case, and have spaces around them" {
     ("COUNT", "Void", "yEs"),
     (" count\u{a0}", "\u{a0}void ", "\tyes\u{3000}"),
   )
-  expect read("{header}a,{count}, 3\u{a0},\n\u{a0}b ,{void},,{yes}\nc,,,{yes}") == Map.of_pairs([
-    ("a", Ruling { decision: :count(bins()[1]) }),
-    ("b", Ruling { decision: :void, is_refunded: true }),
-    ("c", Ruling { is_refunded: true }),
-  ])
+  expect read("{decision_header}a,{count}, 3\u{a0},\n\u{a0}b ,{void},,{yes}\nc,,,{yes}")
+    == Map.of_pairs([
+      ("a", Ruling { decision: :count(bins()[1]) }),
+      ("b", Ruling { decision: :void, is_refunded: true }),
+      ("c", Ruling { is_refunded: true }),
+    ])
 }
 
 test "only a count reads its bin" {
   bin = each("", "7", "4", "none", "-1")
-  expect read("{header}a,void,{bin},\nb,,{bin},")
+  expect read("{decision_header}a,void,{bin},\nb,,{bin},")
     == Map.of_pairs([("a", Ruling { decision: :void }), ("b", Ruling {})])
 }
 
@@ -63,12 +61,12 @@ test "a bad row is refused, with its lift" {
     (",void,,", `lift "" isn't in the uploads`),
     (",,,yes", `lift "" isn't in the uploads`),
   ] {
-    expect problem("{header}{rows}") == message
+    expect problem("{decision_header}{rows}") == message
   }
 }
 
 test "each of the four columns has to be there, even with no rows" {
   column = each("lift_id", "decision", "bin_id", "refunded")
-  expect problem(header.replace(column, "note")).contains(column)
-  expect problem("") != "" and read(header).is_empty()
+  expect problem(decision_header.replace(column, "note")).contains(column)
+  expect problem("") != "" and read(decision_header).is_empty()
 }

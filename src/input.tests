@@ -1,5 +1,4 @@
-const bin_header = "bin_id,customer,tag,x_cm,y_cm,paid_lifts\n"
-const lift_header = "lift_id,time,x_cm,y_cm,tag\n"
+import ./samples { bin_header, lift_header }
 
 fn schedule_problem(text: Str) -> Text {
   _ = parse_schedule(text) catch e { return "{e}" }

@@ -1,6 +1,5 @@
 import system { FakeDisk }
-import ./lifts { Lift }
-import ./schedule { Position, Reading }
+import ./samples { flagged, voided }
 
 with Fs, Disk, FileInfo, FileControl = FakeDisk.new()
 
@@ -101,13 +100,6 @@ test "a mark that can't be looked for isn't taken for no mark" {
   Fs.denied = ["ledger/needs-decisions.txt"]
   expect book.admit([], has_decisions: false) fails LedgerError { .. }
 }
-
-fn flagged(id: LiftId) -> Finding {
-  reading = Reading { position: Position { x: 0, y: 0 }, tag: none }
-  Finding { lift: Lift { id, time: Moment.epoch(), reading }, verdict: :flagged(:untagged) }
-}
-
-fn voided(id: LiftId) -> Finding { Finding { ..flagged(id), verdict: :void(none) } }
 
 test "the voids that are already in an office's ledger are still read, and are added to" {
   book = new_ledger()

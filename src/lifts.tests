@@ -1,9 +1,4 @@
-import ./schedule { Position }
-
-fn lift_at(id: LiftId, second: Int) -> Lift {
-  reading = Reading { position: Position { x: 0, y: 0 }, tag: none }
-  Lift { id, time: Moment.from_seconds(second), reading }
-}
+import ./samples { lift_at }
 
 test "lifts are ordered by time and then by id, and a repeated upload counts once" {
   uploaded = [lift_at("a", 9), lift_at("c", 5), lift_at("b", 5), lift_at("a", 9)]

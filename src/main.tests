@@ -8,13 +8,12 @@ import server/scenarios {
   move_clock, peer_address, power_loss, read_file, remove_file, run_command, set_peer,
   set_peer_behavior, start_command, wait, write_file,
 }
+import ./samples { bin_header, decision_header, lift_header }
 
 with scenarios
 
 const example_schedule: [u8] = embed "../example/schedule.csv"
 const example_lifts: [u8] = embed "../example/lifts.csv"
-const bin_header = "bin_id,customer,tag,x_cm,y_cm,paid_lifts\n"
-const lift_header = "lift_id,time,x_cm,y_cm,tag\n"
 
 const bill_command = "bill schedule.csv lifts.csv --ledger ledger"
 
@@ -653,7 +652,6 @@ test "two runs at once bill each overage once, whether or not they share a ledge
   })
 }
 
-const decision_header = "lift_id,decision,bin_id,refunded\n"
 const decided_preview = "preview schedule.csv lifts.csv --decisions decisions.csv"
 const decided_bill = "{bill_command} --decisions decisions.csv"
 
@@ -1578,9 +1576,9 @@ type AddedHeading = note | padded_note | blank | space | capitals | read(u8) | p
 data AddedColumn { at: u8, heading: AddedHeading }
 
 table InputFile | path: Str       | text: Str {
-  schedule      | "schedule.csv"  | "bin_id,customer,tag,x_cm,y_cm,paid_lifts\n1,ann,A,0,0,0"
-  upload        | "lifts.csv"     | "lift_id,time,x_cm,y_cm,tag\nL1,2027-01-07T06:00:00Z,0,0,A"
-  decisions     | "decisions.csv" | "lift_id,decision,bin_id,refunded\nL1,void,,"
+  schedule      | "schedule.csv"  | "{bin_header}1,ann,A,0,0,0"
+  upload        | "lifts.csv"     | "{lift_header}L1,2027-01-07T06:00:00Z,0,0,A"
+  decisions     | "decisions.csv" | "{decision_header}L1,void,,"
 }
 
 test "added columns change nothing in any file, unless one repeats a column that's read" (

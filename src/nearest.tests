@@ -1,9 +1,6 @@
 import random
+import ./samples { bin_at }
 import ./schedule { BinId }
-
-fn bin_at(id: BinId, x: Coordinate, y: Coordinate) -> Bin {
-  Bin { id, customer: "ann", tag: none, position: Position { x, y }, paid_lifts: 1 }
-}
 
 fn nearest_id(area: Area, x: Coordinate, y: Coordinate) -> BinId? {
   area.find_nearest(Reading { position: Position { x, y }, tag: "A" })?.id

@@ -105,7 +105,7 @@ data Row { bin: Bin?, status: Text, doubt: Doubt? }
 
 fn Row.counts_for(self, customer: Str) -> Bool { @status != "void" and @bin?.customer == customer }
 
-// The ticket's words, done the slow way.
+// README.md's rules for decisions, doubts and holds, done the slow way.
 fn model_rows(bins: [Bin], day_lifts: [Lift], decided: [Decision]) -> List<Row> {
   var rows = List<Row>()
   for at, lift in day_lifts {

@@ -1,8 +1,7 @@
 // A model in which nothing could be billed would pass the proof too. These tests show that this one
 // bills a lift, and that it notices a second charge.
-import ./lifts { Lift }
 import ./photos { Photos }
-import ./schedule { Bin, Position, Reading }
+import ./samples
 
 // Every call succeeds, and whatever is sent arrives a second later.
 shared type GoodDay {}
@@ -32,25 +31,17 @@ GoodDay is Billing {
 
 with Chance, Photos, Ledger, Billing = GoodDay {}
 
-fn overage(id: LiftId) -> Turn {
-  position = Position { x: 0, y: 0 }
-  finding = Finding {
-    lift: Lift { id, time: Moment.epoch(), reading: Reading { position, tag: none } },
-    verdict: :overage(Bin { id: 7, customer: "ann", tag: none, position, paid_lifts: 0 }),
-  }
-
-  Turn { finding, is_put_off: false }
-}
+fn turn_of(id: LiftId) -> Turn { Turn { finding: samples.overage(id), is_put_off: false } }
 
 test "the model bills an overage once, whether or not its answer is lost" {
   Billing.submit.answer_next(each(:accepted, :unconfirmed("timed out")))
-  expect times_billed("a", [overage("a"), overage("b"), overage("a")]) == 1
-  expect times_billed("a", [overage("b")]) == 0
+  expect times_billed("a", [turn_of("a"), turn_of("b"), turn_of("a")]) == 1
+  expect times_billed("a", [turn_of("b")]) == 0
 }
 
 test "the model bills a lift again if it's sent once its key is forgotten" {
   var world = World { lift: "a" }
-  expect take_turn(edit world, overage("a")) == :billed
+  expect take_turn(edit world, turn_of("a")) == :billed
 
   charge = Billing.submit.calls[0].args.charge
   world = World { ..world, now: 7200, turn_began: 7200 }

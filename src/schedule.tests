@@ -1,6 +1,4 @@
-fn bin_at(id: BinId, x: Coordinate, y: Coordinate, tag: Text? = none) -> Bin {
-  Bin { id, customer: "ann", tag, position: Position { x, y }, paid_lifts: 1 }
-}
+import ./samples { bin_at }
 
 fn match_id(bins: [Bin], x: Coordinate, y: Coordinate, tag: Text? = none) -> BinId? {
   Schedule(bins).find_match(Reading { position: Position { x, y }, tag }, 500)?.id

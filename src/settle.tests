@@ -1,9 +1,10 @@
 import io
 import system { FakeDisk }
 import ./ledger { Ledger, LedgerFolder }
-import ./lifts { Lift, LiftId }
+import ./lifts { LiftId }
 import ./photos { Photo }
-import ./schedule { Bin, Customer, Position, Reading }
+import ./samples { flagged, overage }
+import ./schedule { Bin }
 
 shared type Camera {}
 
@@ -27,16 +28,6 @@ Accounts is Billing {
 }
 
 with Photos = Camera {}, Billing = Accounts {}, Fs, Disk, FileInfo, FileControl = FakeDisk.new()
-
-fn overage(id: LiftId, customer: Customer = "ann") -> Finding {
-  position = Position { x: 0, y: 0 }
-  Finding {
-    lift: Lift { id, time: Moment.epoch(), reading: Reading { position, tag: none } },
-    verdict: :overage(Bin { id: 7, customer, tag: none, position, paid_lifts: 0 }),
-  }
-}
-
-fn flagged(id: LiftId) -> Finding { Finding { ..overage(id), verdict: :flagged(:untagged) } }
 
 fn outcomes(findings: [Finding], patience: Patience = 5, customer: Str? = none) -> List<Outcome> {
   io.make_folders("ledger")

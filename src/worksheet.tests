@@ -1,11 +1,12 @@
 import ./decisions { Decision, Decisions, Ruling }
 import ./input
 import ./lifts { Lift, LiftId }
+import ./samples { bin_header, lift_header }
 import ./schedule { Position }
 
 // Names, tags and ids that the sheet has to quote or escape.
-const odd_schedule = "bin_id,customer,tag,x_cm,y_cm,paid_lifts\n"
-  + "18446744073709551615,\"=A1,\n\"\"B\"\"\",-T,0,0,1\n2,'ann,=U,3,0,2\n0,bob,,-9,0,0"
+const odd_schedule =
+  bin_header + "18446744073709551615,\"=A1,\n\"\"B\"\"\",-T,0,0,1\n2,'ann,=U,3,0,2\n0,bob,,-9,0,0"
 
 const id_starts: List<Text> = ["T7-", "-a", "-", "00", "1E", "--", "_"]
 
@@ -51,8 +52,8 @@ test "a worksheet that's passed back has the same rulings, and gives the same wo
 }
 
 fn rows(bins: Str, upload: Str, customer: Str? = none) -> List<Text> {
-  day = input.parse_schedule("bin_id,customer,tag,x_cm,y_cm,paid_lifts\n{bins}")
-  day_lifts = input.parse_lifts("lift_id,time,x_cm,y_cm,tag\n{upload}")
+  day = input.parse_schedule("{bin_header}{bins}")
+  day_lifts = input.parse_lifts("{lift_header}{upload}")
   sheet(day, day_lifts, Decisions(), customer).lines()[1..].map(line => "{line}")
 }
 
