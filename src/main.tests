@@ -1,13 +1,13 @@
 // These tests run the real main on a simulated machine, with the files of README.md's example.
 import codec
 import csv
-import gzip
 import tasks
 import server/scenarios {
   Behavior, CommandResult, FakeResponse, PeerRequest, PeerResponse, Peers, checkpoint, main_host,
   move_clock, peer_address, power_loss, read_file, remove_file, run_command, set_peer,
   set_peer_behavior, start_command, wait, write_file,
 }
+import ./end_to_end/servers { Call, Servers, calls_since, expect_no_calls, set_call, set_charges }
 import ./samples { bin_header, decision_header, lift_header }
 
 with scenarios
@@ -17,74 +17,7 @@ const example_lifts: [u8] = embed "../example/lifts.csv"
 
 const bill_command = "bill schedule.csv lifts.csv --ledger ledger"
 
-// Both servers on a good day. `charges` has the lift and the customer of each charge that was made.
-shared type Servers {
-  photographed: Set<Text> = Set(),
-  keys: Map<Text, Moment> = Map(),  // Each key is forgotten an hour after its first use.
-  charges: List<(Text, Text)> = [],
-  bodies: List<Text> = [],      // of every charge that arrived, including repeats
-  is_overloaded: Bool = false,  // It bills each charge, but answers that it's busy for two hours.
-  loses_answers: Bool = false,  // It bills each charge, and hangs up ten seconds later.
-  gzipped: Set<Text> = Set(),   // the lifts whose frames it compresses
-  is_deploying: Bool = false,   // A gateway answers each look-up with a 404 page of its own.
-}
-
-Servers is Peers {
-  fn respond(edit self, request: PeerRequest) -> FakeResponse {
-    expect request.header("authorization") == "Bearer {request.peer}-token"
-    match (request.peer, request.route) {
-      ("photos", ["GET", "lifts", lift, "frame"]) => {
-        @photographed.add(lift)
-        frame = FakeResponse { headers: [("content-type", "image/jpeg")], body: "frame of {lift}" }
-        if @gzipped.has(lift) { compressed(frame) } else { frame }
-      }
-      ("billing", ["POST", "charges"]) => @charge(request)
-      ("billing", ["GET", "charges", lift]) if not @is_deploying => FakeResponse {
-        status: if @has_billed(lift) { 200 } else { 404 },
-        body: receipt(lift),
-      }
-      else => FakeResponse { status: 404, body: "<html>Not Found</html>" }
-    }
-  }
-}
-
-fn compressed(plain: FakeResponse) -> FakeResponse {
-  FakeResponse {
-    headers: plain.headers + [("content-encoding", "gzip")],
-    binary_body: gzip.compress(plain.body),
-  }
-}
-
-fn Servers.charge(edit self, request: PeerRequest) -> FakeResponse {
-  @bodies.push(request.body)
-  lift = request.text_at("lift_id")
-  expect @photographed.has(lift) and request.text_at("photo") == codec.base64("frame of {lift}")
-
-  key = request.header("idempotency-key") else return FakeResponse { status: 400 }
-  @keys.retain((_, first_used) => request.at - first_used < 1h)
-  if not @keys.has(key) {
-    expect not @has_billed(lift)  // No lift is ever billed twice.
-    @keys[key] = request.at
-    @charges.push((lift, request.text_at("customer")))
-  }
-
-  if @is_overloaded {
-    return FakeResponse { status: 503, headers: [("retry-after", "7200")] }
-  }
-
-  if @loses_answers { return FakeResponse { status: 0, delay_ms: 10_000 } }
-
-  FakeResponse { status: 201, body: receipt(lift) }
-}
-
-fn Servers.set_overloaded(edit self, is_overloaded: Bool) { @is_overloaded = is_overloaded }
-fn Servers.set_deploying(edit self, is_deploying: Bool) { @is_deploying = is_deploying }
-fn Servers.lose_answers(edit self, loses_answers: Bool) { @loses_answers = loses_answers }
-fn Servers.gzip_frames(edit self, lift_ids: [Text]) { @gzipped = Set.of(lift_ids) }
-fn Servers.has_billed(self, lift: Str) -> Bool { @charges.any(((billed, _)) => billed == lift) }
-fn receipt(lift: Str) -> Text { "\{\"lift_id\":\"{lift}\"\}" }
-
-with Peers = Servers {}
+with Peers = Servers()
 
 fn with_tool(scene: fn()) {
   variables: [Str] = [
@@ -100,13 +33,6 @@ fn with_tool(scene: fn()) {
     ("other-ledger/.keep", ""),
   ]
   scenarios.run(main, autostart: false, settings: variables, files: files, scene)
-}
-
-// Sets what the billing server does with charges. It goes on answering look-ups, with a token
-// delay, since `:ok` would leave them to the first rule.
-fn set_charges(response: PeerResponse) {
-  set_peer("billing", response)
-  set_peer_behavior("billing", Behavior { path: "/charges/", response: :slow(1ms) })
 }
 
 fn expect_a_retry_to_finish() {
@@ -131,7 +57,7 @@ fn expect_refusal(files: Str, message: Str) {
       == CommandResult { exit_code: 2, stderr: "binlift: {message}\n" }
   }
 
-  expect since.outgoing_calls("GET").is_empty() and since.outgoing_calls("POST").is_empty()
+  expect_no_calls(since)
   expect scenarios.count_files_containing(`"charge"`) == 0
 }
 
@@ -340,7 +266,7 @@ test "the overages are billed, and a second run sends nothing" {
     since = checkpoint()
     expect run_command(bill_command).stderr
       == "binlift: 5 lifts, 2 paid, 1 flagged, 2 already_billed\n"
-    expect since.outgoing_calls("POST").is_empty() and since.outgoing_calls("GET").is_empty()
+    expect_no_calls(since)
     expect_a_retry_to_finish()
   })
 }
@@ -420,16 +346,6 @@ test "a failing server is called for as many overages as --patience says" {
     expect run.exit_code == 1
       and run.stderr == "binlift: 7 lifts, {7 - patience} not_billed, {patience} unconfirmed\n"
   })
-}
-
-type Call = look_up | photo | charge
-
-fn set_call(call: Call, response: PeerResponse) {
-  match call {
-    :look_up => set_peer_behavior("billing", Behavior { path: "/charges/", response })
-    :photo => set_peer("photos", response)
-    :charge => set_charges(response)
-  }
 }
 
 test "any trouble with a server counts against the patience, whichever call meets it" {
@@ -717,7 +633,7 @@ test "a doubtful overage is held, as is one that an earlier doubt caused, and th
     run = run_command(decided_bill)
     expect run.exit_code == 1 and run.stdout == preview.stdout.replace(",overage,", ",billed,")
     expect Peers.charges == [("T7-105", "garage")]
-    expect (since.outgoing_calls("GET") + since.outgoing_calls("POST")).size == 3
+    expect calls_since(since).size == 3
 
     decide(["T7-101,count,1,", "T7-104,count,3,"])
     expect run_command(decided_bill).exit_code == 0
@@ -866,7 +782,7 @@ test "a ledger that has been used with decisions refuses any day without them" {
 
     (since, before) = (checkpoint(), ledger_files())
     expect run_command(bill_command) == needs_decisions and ledger_files() == before
-    expect since.outgoing_calls("GET").is_empty() and since.outgoing_calls("POST").is_empty()
+    expect_no_calls(since)
     expect run_command("preview schedule.csv lifts.csv").exit_code == 0
   })
 }
@@ -918,7 +834,7 @@ test "wherever a run with decisions is cut off, a rerun without them bills no he
 
     // A run that was stopped before it marked the ledger has called nobody, and hasn't started.
     if read_file("ledger/needs-decisions.txt") is none {
-      expect since.outgoing_calls("GET").is_empty() and since.outgoing_calls("POST").is_empty()
+      expect_no_calls(since)
       expect not run.stdout.contains(",held,")
     } else {
       refusal = needs_decisions.stderr.trim_end()
@@ -974,7 +890,7 @@ test "a day that was billed without decisions comes up for review until it's mar
     // Counting a lift against the bin that it was billed for upholds its charge.
     decide(["T7-101,count,1,", "T7-104,count,3,"])
     expect run_command(decided_bill).stderr.ends_with(", 3 already_billed\n")
-    expect since.outgoing_calls("GET").is_empty() and since.outgoing_calls("POST").is_empty()
+    expect_no_calls(since)
   })
 }
 
@@ -986,7 +902,7 @@ fn expect_worksheet(options: Str, decisions_option: Str, expected: Str) {
 
   write_file("sheet.csv", first.stdout)
   expect run_command("worksheet schedule.csv lifts.csv {options} --decisions sheet.csv") == first
-  expect since.outgoing_calls("GET").is_empty() and since.outgoing_calls("POST").is_empty()
+  expect_no_calls(since)
 }
 
 test "a worksheet looks for doubts even with no decisions, and exits with 0" {
@@ -1141,7 +1057,7 @@ test "a bill for one customer calls nobody for the others, and says that it has 
     }
 
     expect Peers.charges == [("T7-105", "garage")]
-    expect (since.outgoing_calls("GET") + since.outgoing_calls("POST")).size == 3
+    expect calls_since(since).size == 3
 
     expect_a_retry_to_finish()
     expect run_command("{bill_command} --customer garage").stderr
@@ -1167,7 +1083,7 @@ test "a customer's bill lists their old charges, whoever those lifts show now" {
       expect_report("{decided_bill} --customer 'Cole, Sons'", 0, [`T7-104,3,"Cole, Sons",paid,`])
     }
 
-    expect since.outgoing_calls("GET").is_empty() and since.outgoing_calls("POST").is_empty()
+    expect_no_calls(since)
     expect run_command("{bill_command} --customer florist") == needs_decisions
   })
 }
@@ -1390,7 +1306,7 @@ test "whatever later bills are told, a lift that was void is charged for only if
         == (not lost.is_empty() or (is_marked and not drawn.has_decisions))
       expect lost.is_empty() or run.stderr.ends_with(": {lost.join(", ")}\n")
       if run.exit_code == 2 {
-        expect since.outgoing_calls("GET").is_empty() and since.outgoing_calls("POST").is_empty()
+        expect_no_calls(since)
         expect ledger_files() == before
       } else if drawn.has_decisions {
         is_marked = true
