@@ -7,19 +7,34 @@ import server/scenarios {
   move_clock, peer_address, power_loss, read_file, remove_file, run_command, set_peer,
   set_peer_behavior, start_command, wait, write_file,
 }
+import ./end_to_end/days {
+  decide, example_lifts, example_schedule, write_doubtful_day, write_overages, write_rows,
+  write_shared_day, write_two_overages,
+}
 import ./end_to_end/servers { Call, Servers, calls_since, expect_no_calls, set_call, set_charges }
 import ./samples { bin_header, decision_header, lift_header }
 
 with scenarios
-
-const example_schedule: [u8] = embed "../example/schedule.csv"
-const example_lifts: [u8] = embed "../example/lifts.csv"
-
-const bill_command = "bill schedule.csv lifts.csv --ledger ledger"
-
 with Peers = Servers()
 
-fn with_tool(scene: fn()) {
+pub const bill_command = "bill schedule.csv lifts.csv --ledger ledger"
+pub const decided_preview = "preview schedule.csv lifts.csv --decisions decisions.csv"
+pub const decided_bill = "{bill_command} --decisions decisions.csv"
+
+pub const report_header = "lift_id,bin_id,customer,status,detail\n"
+
+pub const sheet_header =
+  "lift_id,decision,bin_id,refunded,status,detail,time,tag,customer,distance_cm\n"
+
+pub const needs_decisions = CommandResult {
+  exit_code: 2,
+  stderr: "binlift: this ledger has been used with --decisions, so it needs them\n",
+}
+
+pub const were_void =
+  "an earlier bill had these lifts as void, so the decisions have to void or count each one"
+
+pub fn with_tool(scene: fn()) {
   variables: [Str] = [
     "PHOTO_URL={peer_address("photos")}",
     "PHOTO_TOKEN=photos-token",
@@ -35,22 +50,32 @@ fn with_tool(scene: fn()) {
   scenarios.run(main, autostart: false, settings: variables, files: files, scene)
 }
 
-fn expect_a_retry_to_finish() {
-  expect run_command(bill_command).exit_code == 0
-  expect Peers.charges.sorted() == [("T7-103", "bakery"), ("T7-105", "garage")]
+pub fn ledger_files() -> Map<Text, List<u8>> {
+  var files = main_host().edit_disk(disk => copy disk.files)
+  files.retain((path, _) => path.contains("ledger/"))
+  expect not files.is_empty()
+  files
 }
 
-// Replaces the day's upload with this many lifts of the garage's bin, which are all overages.
-fn write_overages(count: Int) {
-  var upload = "{lift_header}"
-  for n in 0..count { upload.add("T9-{n},2027-01-07T07:00:00Z,9000,2000,E203\n") }
-  write_file("lifts.csv", upload)
+pub fn expect_report(command: Str, exit_code: Int, rows: [Str]) {
+  run = run_command(command)
+  expect run.stdout == report_header + rows.map(row => "{row}\n").join("")
+  expect run.exit_code == exit_code
 }
 
-fn write_rows(file: Str, header: Str, rows: [Str]) { write_file(file, header + rows.join("\n")) }
+// The worksheet is this, and so is the one that it gives when it's passed back. Nobody is called.
+pub fn expect_worksheet(options: Str, decisions_option: Str, expected: Str) {
+  since = checkpoint()
+  first = run_command("worksheet schedule.csv lifts.csv {options} {decisions_option}")
+  expect first.exit_code == 0 and first.stdout == expected
+
+  write_file("sheet.csv", first.stdout)
+  expect run_command("worksheet schedule.csv lifts.csv {options} --decisions sheet.csv") == first
+  expect_no_calls(since)
+}
 
 // Every command stops with this message and no report. They send nothing and record nothing.
-fn expect_refusal(files: Str, message: Str) {
+pub fn expect_refusal(files: Str, message: Str) {
   since = checkpoint()
   for command in ["preview", "worksheet", "bill --ledger ledger"] {
     expect run_command("{command} {files}")
@@ -59,6 +84,11 @@ fn expect_refusal(files: Str, message: Str) {
 
   expect_no_calls(since)
   expect scenarios.count_files_containing(`"charge"`) == 0
+}
+
+pub fn expect_a_retry_to_finish() {
+  expect run_command(bill_command).exit_code == 0
+  expect Peers.charges.sorted() == [("T7-103", "bakery"), ("T7-105", "garage")]
 }
 
 test "a preview gives every lift's verdict" {
@@ -568,28 +598,6 @@ test "two runs at once bill each overage once, whether or not they share a ledge
   })
 }
 
-const decided_preview = "preview schedule.csv lifts.csv --decisions decisions.csv"
-const decided_bill = "{bill_command} --decisions decisions.csv"
-
-fn decide(rows: [Str]) { write_rows("decisions.csv", decision_header, rows) }
-
-// A day with an unread tag, a second shake and a bin that isn't on the schedule.
-fn write_doubtful_day() {
-  write_rows("schedule.csv", bin_header, [
-    "1,bakery,E201,0,0,1",
-    "2,florist,E202,150,0,1",
-    "3,garage,E203,4000,0,1",
-  ])
-  write_rows("lifts.csv", lift_header, [
-    "T7-101,2027-01-04T06:00:00Z,40,30,",
-    "T7-102,2027-01-04T06:01:00Z,0,0,E201",
-    "T7-103,2027-01-04T06:05:00Z,4000,0,E203",
-    "T7-104,2027-01-04T06:05:06Z,4010,10,e203",
-    "T7-105,2027-01-04T06:07:00Z,4000,0,E203",
-    "T7-106,2027-01-04T06:09:00Z,4600,800,F900",
-  ])
-}
-
 test "without the option, nothing is doubted" {
   with_tool(() => {
     write_doubtful_day()
@@ -761,18 +769,6 @@ test "a void lift counts toward the 24 hours too" {
   })
 }
 
-const needs_decisions = CommandResult {
-  exit_code: 2,
-  stderr: "binlift: this ledger has been used with --decisions, so it needs them\n",
-}
-
-fn ledger_files() -> Map<Text, List<u8>> {
-  var files = main_host().edit_disk(disk => copy disk.files)
-  files.retain((path, _) => path.contains("ledger/"))
-  expect not files.is_empty()
-  files
-}
-
 test "a ledger that has been used with decisions refuses any day without them" {
   with_tool(() => {
     write_file("idle.csv", lift_header)
@@ -894,17 +890,6 @@ test "a day that was billed without decisions comes up for review until it's mar
   })
 }
 
-// The worksheet is this, and so is the one that it gives when it's passed back. Nobody is called.
-fn expect_worksheet(options: Str, decisions_option: Str, expected: Str) {
-  since = checkpoint()
-  first = run_command("worksheet schedule.csv lifts.csv {options} {decisions_option}")
-  expect first.exit_code == 0 and first.stdout == expected
-
-  write_file("sheet.csv", first.stdout)
-  expect run_command("worksheet schedule.csv lifts.csv {options} --decisions sheet.csv") == first
-  expect_no_calls(since)
-}
-
 test "a worksheet looks for doubts even with no decisions, and exits with 0" {
   with_tool(() => {
     write_doubtful_day()
@@ -953,35 +938,6 @@ test "a worksheet carries the decisions over, and gives each lift a bin" {
         """,
     )
   })
-}
-
-const report_header = "lift_id,bin_id,customer,status,detail\n"
-
-// Four customers' day, in which the bakery has two bins and the garage has no lift.
-fn write_shared_day() {
-  write_rows("schedule.csv", bin_header, [
-    "1,bakery,E201,0,0,1",
-    "2,florist,E202,2000,0,1",
-    `3,"Cole, Sons",E203,4000,0,1`,
-    "4,bakery,E204,6000,0,1",
-    "5,garage,E205,9000,0,1",
-  ])
-  write_rows("lifts.csv", lift_header, [
-    "T7-101,2027-01-04T06:00:00Z,0,0,E201",
-    "T7-102,2027-01-04T06:01:00Z,2000,0,E202",
-    "T7-103,2027-01-04T06:01:10Z,2000,0,E202",
-    "T7-104,2027-01-04T06:03:00Z,4000,0,E203",
-    "T7-105,2027-01-04T06:05:00Z,6030,40,",
-    "T7-106,2027-01-04T06:07:00Z,0,0,E201",
-    "T7-107,2027-01-04T06:09:00Z,6600,800,F900",
-    "T7-108,2027-01-04T06:11:00Z,700,0,E202",
-  ])
-}
-
-fn expect_report(command: Str, exit_code: Int, rows: [Str]) {
-  run = run_command(command)
-  expect run.stdout == report_header + rows.map(row => "{row}\n").join("")
-  expect run.exit_code == exit_code
 }
 
 test "a preview for one customer lists just their lifts, and its exit code goes by those" {
@@ -1113,9 +1069,6 @@ test "if the ledger's mark is half saved, a customer's bill still lists only the
   })
 }
 
-const sheet_header =
-  "lift_id,decision,bin_id,refunded,status,detail,time,tag,customer,distance_cm\n"
-
 test "a customer's worksheet has their lifts to decide, and the flagged ones that may be theirs" {
   with_tool(() => {
     write_shared_day()
@@ -1183,18 +1136,6 @@ test "a bill for one customer and another at once bill each overage once" {
     expect_a_retry_to_finish()
   })
 }
-
-// Ann and Bob each have one lift, which is an overage.
-fn write_two_overages() {
-  write_rows("schedule.csv", bin_header, ["1,ann,A,0,0,0", "2,bob,B,9000,0,0"])
-  write_rows("lifts.csv", lift_header, [
-    "L1,2027-01-07T06:00:00Z,0,0,A",
-    "L2,2027-01-07T06:05:00Z,9000,0,B",
-  ])
-}
-
-const were_void =
-  "an earlier bill had these lifts as void, so the decisions have to void or count each one"
 
 fn lost_voids(lift_ids: Str) -> CommandResult {
   CommandResult { exit_code: 2, stderr: "binlift: {were_void}: {lift_ids}\n" }
