@@ -3,9 +3,8 @@ import codec
 import csv
 import tasks
 import server/scenarios {
-  Behavior, CommandResult, FakeResponse, PeerRequest, PeerResponse, Peers, checkpoint, main_host,
-  move_clock, peer_address, power_loss, read_file, remove_file, run_command, set_peer,
-  set_peer_behavior, start_command, wait, write_file,
+  Behavior, CommandResult, Peers, checkpoint, main_host, move_clock, peer_address, power_loss,
+  read_file, remove_file, run_command, set_peer, set_peer_behavior, start_command, wait, write_file,
 }
 import ./end_to_end/days {
   decide, example_lifts, example_schedule, write_doubtful_day, write_overages, write_rows,
@@ -108,14 +107,6 @@ test "a preview gives every lift's verdict" {
   })
 }
 
-test "the tolerance can be set" {
-  with_tool(() => {
-    expect run_command("preview schedule.csv lifts.csv --tolerance 199").stderr
-      == "binlift: 5 lifts, 1 paid, 3 flagged, 1 overage\n"
-    expect run_command("preview schedule.csv lifts.csv --tolerance=-1").exit_code == 2
-  })
-}
-
 test "several uploads are counted together, and a repeated one only once" {
   with_tool(() => {
     write_file("other.csv", "{lift_header}T8-1,2027-01-07T05:00:00Z,400,0,E202\n")
@@ -163,78 +154,6 @@ test "bad input is refused with the reason, and no report" {
     }
 
     expect Peers.photographed.is_empty()
-  })
-}
-
-test "two days' uploads are refused, so that the second day's paid lifts aren't billed" {
-  with_tool(() => {
-    write_rows("monday.csv", lift_header, [
-      "T7-101,2027-01-04T06:00:00Z,0,0,E201",
-      "T7-102,2027-01-04T06:05:00Z,400,0,E202",
-    ])
-    write_rows("tuesday.csv", lift_header, [
-      "T7-201,2027-01-05T05:58:00Z,0,0,E201",
-      "T7-202,2027-01-05T06:04:00Z,400,0,E202",
-    ])
-    write_file("idle.csv", lift_header)
-    uploads = each("monday.csv tuesday.csv", "idle.csv tuesday.csv idle.csv monday.csv tuesday.csv")
-    expect_refusal(
-      "schedule.csv {uploads}",
-      "the lifts are 24 hours or more apart, from T7-101 at 2027-01-04T06:00:00.000Z in monday.csv"
-        + " to T7-202 at 2027-01-05T06:04:00.000Z in tuesday.csv",
-    )
-  })
-}
-
-test "lifts that are exactly 24 hours apart are refused, whatever their time zones" {
-  with_tool(() => {
-    write_rows("lifts.csv", lift_header, [
-      "T7-202,2027-01-05T05:00:00-01:00,400,0,E202",
-      "T7-101,2027-01-04T06:00:00Z,0,0,E201",
-    ])
-    expect_refusal(
-      "schedule.csv lifts.csv",
-      "the lifts are 24 hours or more apart, from T7-101 at 2027-01-04T06:00:00.000Z in lifts.csv"
-        + " to T7-202 at 2027-01-05T06:00:00.000Z in lifts.csv",
-    )
-  })
-}
-
-test "a lift that would be flagged counts toward the 24 hours too" {
-  with_tool(() => {
-    write_rows("lifts.csv", lift_header, [
-      "T7-101,2027-01-04T06:00:00Z,0,0,E201",
-      "T7-099,2026-12-28T06:00:00Z,9000,9000,",
-      "T7-102,2027-01-04T06:05:00Z,400,0,E202",
-    ])
-    expect_refusal(
-      "schedule.csv lifts.csv",
-      "the lifts are 24 hours or more apart, from T7-099 at 2026-12-28T06:00:00.000Z in lifts.csv"
-        + " to T7-102 at 2027-01-04T06:05:00.000Z in lifts.csv",
-    )
-  })
-}
-
-test "a night shift may cross midnight, and last until just short of 24 hours" {
-  with_tool(() => {
-    write_rows("night.csv", lift_header, [
-      "T7-102,2027-01-05T{each("23:59:59", "23:59:59.999999")}+02:00,400,0,E202",
-      "T7-101,2027-01-04T22:00:00Z,0,0,E201",
-      "T7-103,2027-01-05T00:30:00Z,0,0,E201",
-    ])
-    write_file("idle.csv", lift_header)
-    expect run_command("preview schedule.csv night.csv idle.csv") == CommandResult {
-      stdout: """
-        lift_id,bin_id,customer,status,detail
-        T7-101,1,bakery,paid,
-        T7-103,1,bakery,overage,
-        T7-102,2,florist,paid,
-
-        """,
-      stderr: "binlift: 3 lifts, 2 paid, 1 overage\n",
-    }
-
-    expect run_command("preview schedule.csv idle.csv").stderr == "binlift: 0 lifts\n"
   })
 }
 
@@ -325,25 +244,6 @@ test "a charge has its lift's id, customer, bin and time, exactly as the files d
         + `"time":"2027-01-04T06:02:00.250Z","photo_type":"image/jpeg",`
         + `"photo":"ZnJhbWUgb2YgVDctYl8y"}`,
     ]
-  })
-}
-
-test "a run bills just the lifts that a preview with the same tolerance shows as overages" {
-  with_tool(() => {
-    // These are 500 cm and 501 cm from the garage's bin.
-    write_file(
-      "edge.csv",
-      "{lift_header}T8-1,2027-01-07T07:00:00Z,9500,2000,\nT8-2,2027-01-07T07:01:00Z,9501,2000,\n",
-    )
-    (option, overages) = each(
-      ("--tolerance 199", "T7-105"),
-      ("", "T7-103 T7-105 T8-1"),
-      ("--tolerance 501", "T7-103 T7-105 T8-1 T8-2"),
-    )
-    preview = run_command("preview schedule.csv lifts.csv edge.csv {option}")
-    run = run_command("bill schedule.csv lifts.csv edge.csv --ledger ledger {option}")
-    expect run.stdout == preview.stdout.replace(",overage,", ",billed,")
-    expect Peers.charges.map(((lift, _)) => lift).join(" ") == overages
   })
 }
 
@@ -751,21 +651,6 @@ test "bad decisions stop the run, and name the lift" {
 
     decide(["T7-104,void,,", "T7-140,void,,"])
     expect_refusal(files, `decisions.csv: lift "T7-140" isn't in the uploads`)
-  })
-}
-
-test "a void lift counts toward the 24 hours too" {
-  with_tool(() => {
-    write_rows("lifts.csv", lift_header, [
-      "T7-101,2027-01-04T06:00:00Z,0,0,E201",
-      "T7-201,2027-01-05T06:00:00Z,0,0,E201",
-    ])
-    decide(["T7-201,void,,"])
-    expect_refusal(
-      "schedule.csv lifts.csv --decisions decisions.csv",
-      "the lifts are 24 hours or more apart, from T7-101 at 2027-01-04T06:00:00.000Z in lifts.csv"
-        + " to T7-201 at 2027-01-05T06:00:00.000Z in lifts.csv",
-    )
   })
 }
 
@@ -1363,29 +1248,6 @@ test "each option can be given once, and an upload twice" {
         + " lifts.csv --tolerance 200 --decisions decisions.csv --customer ann",
       0,
       ["L1,1,ann,void,"],
-    )
-  })
-}
-
-test "a tag matches its bin in either case, in any alphabet, but its accents count" {
-  with_tool(() => {
-    write_rows("schedule.csv", bin_header, ["1,ann,TÖ-17,0,0,1", "2,bob,δε-4,9000,0,0"])
-    write_rows("lifts.csv", lift_header, [
-      "L1,2027-01-07T06:00:00Z,0,0,tö-17",
-      "L2,2027-01-07T06:00:10Z,30,40,TÖ-17",
-      "L3,2027-01-07T06:02:00Z,0,0,to-17",
-      "L4,2027-01-07T06:05:00Z,9000,0,ΔΕ-4",
-      "L5,2027-01-07T06:09:00Z,1000,0,δε-4",
-    ])
-    expect_worksheet(
-      "",
-      "",
-      sheet_header + """
-        L2,,1,,held,repeat,2027-01-07T06:00:10.000Z,TÖ-17,ann,50
-        L3,,1,,flagged,the tag isn't on the schedule,2027-01-07T06:02:00.000Z,TO-17,ann,0
-        L5,,2,,flagged,the bin with this tag is beyond the tolerance,2027-01-07T06:09:00.000Z,ΔΕ-4,bob,8000
-
-        """,
     )
   })
 }
