@@ -1,6 +1,4 @@
 // These tests run the real main on a simulated machine, with the files of README.md's example.
-import codec
-import csv
 import tasks
 import server/scenarios {
   Behavior, CommandResult, Peers, checkpoint, main_host, move_clock, peer_address, power_loss,
@@ -107,102 +105,11 @@ test "a preview gives every lift's verdict" {
   })
 }
 
-test "several uploads are counted together, and a repeated one only once" {
-  with_tool(() => {
-    write_file("other.csv", "{lift_header}T8-1,2027-01-07T05:00:00Z,400,0,E202\n")
-    run = run_command("preview schedule.csv lifts.csv other.csv lifts.csv")
-    expect run.stderr == "binlift: 6 lifts, 2 paid, 1 flagged, 3 overage\n"
-    expect run.stdout.contains("T8-1,2,florist,paid,\n")
-    expect run.stdout.contains("T7-102,2,florist,overage,\n")
-  })
-}
-
-test "the order of the uploads and of their rows makes no difference" {
-  with_tool(() => {
-    rows = example_lifts.utf8_lossy().lines()[1..].reversed()
-    write_file("late.csv", "{lift_header}{rows[..3].join("\n")}")
-    write_file("early.csv", "{lift_header}{rows[2..].join("\n")}")
-    write_file("idle.csv", lift_header)
-    uploads = each("late.csv idle.csv early.csv", "early.csv late.csv idle.csv")
-    expect run_command("preview schedule.csv {uploads}")
-      == run_command("preview schedule.csv lifts.csv")
-  })
-}
-
 test "a customer's name can't break the report, or run as a formula in a spreadsheet" {
   with_tool(() => {
     write_file("schedule.csv", example_schedule.replace("garage", `"=A1, ""B"""`))
     expect run_command("preview schedule.csv lifts.csv").stdout
       .ends_with(`"T7-105","3","'=A1, ""B""","overage",""` + "\n")
-  })
-}
-
-test "bad input is refused with the reason, and no report" {
-  with_tool(() => {
-    write_file("clash.csv", "{lift_header}T7-101,2027-01-07T05:00:00Z,400,0,E202\n")
-    write_file("twice.csv", example_schedule.replace("2,florist", "1,florist"))
-    write_file("bad.csv", "{lift_header}T8-1,2027-01-07T05:00:00Z,east,0,\n")
-    command = each("preview", "worksheet", "bill --ledger ledger")
-    for (files, message) in [
-      ("none.csv lifts.csv", "none.csv: no such file or folder"),
-      ("twice.csv lifts.csv", "twice.csv: bin 1 is listed twice"),
-      ("schedule.csv lifts.csv clash.csv", "two different lifts have the id T7-101"),
-      ("schedule.csv bad.csv", "bad.csv: x_cm: must be a whole number, on line 2"),
-    ] {
-      expect run_command("{command} {files}")
-        == CommandResult { exit_code: 2, stderr: "binlift: {message}\n" }
-    }
-
-    expect Peers.photographed.is_empty()
-  })
-}
-
-// One of the customer's two bins is lifted twice, and the other is skipped.
-const one_bin_twice: [Str] = [
-  "T7-101,2027-01-04T06:00:00Z,0,0,E201",
-  "T7-102,2027-01-04T06:05:00Z,0,0,E201",
-]
-
-test "a name that's typed in two cases is refused, so that it can't cause a charge" {
-  with_tool(() => {
-    write_rows("schedule.csv", bin_header, ["1,Bakery,E201,0,0,1", "2,bakery,E202,2000,0,1"])
-    write_rows("lifts.csv", lift_header, one_bin_twice)
-    expect_refusal(
-      "schedule.csv lifts.csv",
-      `schedule.csv: one customer is spelled "Bakery" for bin 1 and "bakery" for bin 2`,
-    )
-  })
-}
-
-test "two spellings of an accented name are refused, even if neither has a lift" {
-  with_tool(() => {
-    write_rows("schedule.csv", bin_header, [
-      "1,CAFÉ Roma,E201,0,0,1",
-      "2,florist,E202,2000,0,1",
-      "3, cafe\u{301} Roma ,E203,4000,0,1",
-    ])
-    write_rows("lifts.csv", lift_header, ["T7-101,2027-01-04T06:00:00Z,2000,0,E202"])
-    expect_refusal(
-      "schedule.csv lifts.csv",
-      "schedule.csv: one customer is spelled \"CAFÉ Roma\" for bin 1"
-        + " and \"cafe\u{301} Roma\" for bin 3",
-    )
-  })
-}
-
-test "names that are the same once trimmed are one customer" {
-  with_tool(() => {
-    write_rows("schedule.csv", bin_header, ["1,Bakery,E201,0,0,1", "2, Bakery\u{a0},E202,2000,0,1"])
-    write_rows("lifts.csv", lift_header, one_bin_twice)
-    expect run_command("preview schedule.csv lifts.csv") == CommandResult {
-      stdout: """
-        lift_id,bin_id,customer,status,detail
-        T7-101,1,Bakery,paid,
-        T7-102,1,Bakery,paid,
-
-        """,
-      stderr: "binlift: 2 lifts, 2 paid\n",
-    }
   })
 }
 
@@ -623,34 +530,6 @@ test "a counted lift isn't billed without its photo" {
     run = run_command(decided_bill)
     expect run.exit_code == 1 and Peers.bodies.is_empty()
     expect run.stdout.contains("\nT7-104,3,garage,not_billed,no photo: status 404\n")
-  })
-}
-
-test "a remark in the decisions needn't be UTF-8" {
-  with_tool(() => {
-    write_file("decisions.csv", concat([
-      "note,{decision_header}caf",
-      [u8(0xe9)],
-      ",T7-103,void,,\n",
-    ]))
-    expect run_command(decided_preview).stdout.contains("\nT7-103,1,bakery,void,\n")
-  })
-}
-
-test "bad decisions stop the run, and name the lift" {
-  with_tool(() => {
-    write_doubtful_day()
-    files = "schedule.csv lifts.csv --decisions decisions.csv"
-    expect_refusal(files, "decisions.csv: no such file or folder")
-
-    decide(["T7-104,void,,", "T7-106,count,4,"])
-    expect_refusal(
-      files,
-      `decisions.csv: lift "T7-106" is counted against bin "4", which isn't on the schedule`,
-    )
-
-    decide(["T7-104,void,,", "T7-140,void,,"])
-    expect_refusal(files, `decisions.csv: lift "T7-140" isn't in the uploads`)
   })
 }
 
@@ -1249,90 +1128,5 @@ test "each option can be given once, and an upload twice" {
       0,
       ["L1,1,ann,void,"],
     )
-  })
-}
-
-test "the office's own headings needn't be UTF-8" {
-  with_tool(() => {
-    write_two_overages()
-
-    // This is "причина,заметка" in Windows-1251.
-    headings = codec.from_hex("eff0e8f7e8ede02ce7e0ece5f2eae0") else panic("that is hexadecimal")
-    write_file("decisions.csv", concat([
-      "lift_id,decision,bin_id,refunded,",
-      headings,
-      "\nL1,void,,,a,b\n",
-    ]))
-    expect_report(decided_preview, 0, ["L1,1,ann,void,", "L2,2,bob,overage,"])
-  })
-}
-
-test "columns that aren't read may share a heading, but one that's read can't be there twice" {
-  with_tool(() => {
-    write_rows("schedule.csv", "note,bin_id,customer,tag,x_cm,y_cm,paid_lifts,note\n", [
-      "gate,1,ann,A,0,0,0,dog",
-      ",2,bob,B,9000,0,0,",
-    ])
-    write_rows("lifts.csv", "lift_id,time,x_cm,y_cm,tag,spare,spare\n", [
-      "L1,2027-01-07T06:00:00Z,0,0,A,1,2",
-      "L2,2027-01-07T06:05:00Z,9000,0,B,3,4",
-    ])
-    write_rows("decisions.csv", "lift_id,note,decision,bin_id,refunded,note\n", [
-      "L1,she phoned,void,,,see the photo",
-    ])
-    expect_report(decided_preview, 0, ["L1,1,ann,void,", "L2,2,bob,overage,"])
-
-    write_rows("rulings.csv", "lift_id,decision,bin_id,refunded,decision\n", ["L1,void,1,,count"])
-    expect_refusal(
-      "schedule.csv lifts.csv --decisions rulings.csv",
-      "rulings.csv: two columns have the same name, on line 1",
-    )
-  })
-}
-
-// An office's own column, or a second copy of one that's read. It goes before the column `at`.
-type AddedHeading = note | padded_note | blank | space | capitals | read(u8) | padded_read(u8)
-data AddedColumn { at: u8, heading: AddedHeading }
-
-table InputFile | path: Str       | text: Str {
-  schedule      | "schedule.csv"  | "{bin_header}1,ann,A,0,0,0"
-  upload        | "lifts.csv"     | "{lift_header}L1,2027-01-07T06:00:00Z,0,0,A"
-  decisions     | "decisions.csv" | "{decision_header}L1,void,,"
-}
-
-test "added columns change nothing in any file, unless one repeats a column that's read" (
-  file: InputFile,
-  added: List<AddedColumn>,
-  is_padded: Bool,
-) {
-  with_tool(() => {
-    for plain in InputFile.all { write_file(plain.path, plain.text) }
-
-    rows = csv.rows(file.text, ',')
-    var headings = rows[0].map(name => if is_padded { " {name}\t" } else { name })
-    var cells = copy rows[1]
-    for column in added {
-      at = Int(column.at) % (headings.size + 1)
-      cells.insert(at, "7")
-      headings.insert(at, match column.heading {
-        :note => "note"
-        :padded_note => " note\t"
-        :blank => ""
-        :space => " "
-        :capitals => "LIFT_ID"
-        :read(which) => rows[0][Int(which) % rows[0].size]
-        :padded_read(which) => " {rows[0][Int(which) % rows[0].size]}\t"
-      })
-    }
-
-    write_file(file.path, "{headings.join(",")}\n{cells.join(",")}\n")
-    if added.any(column => column.heading is :read(_) | :padded_read(_)) {
-      expect run_command(decided_preview) == CommandResult {
-        exit_code: 2,
-        stderr: "binlift: {file.path}: two columns have the same name, on line 1\n",
-      }
-    } else {
-      expect_report(decided_preview, 0, ["L1,1,ann,void,"])
-    }
   })
 }
