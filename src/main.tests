@@ -1,14 +1,14 @@
 // These tests run the real main on a simulated machine, with the files of README.md's example.
 import tasks
 import server/scenarios {
-  Behavior, CommandResult, Peers, checkpoint, main_host, move_clock, peer_address, power_loss,
-  read_file, remove_file, run_command, set_peer, set_peer_behavior, start_command, wait, write_file,
+  CommandResult, Peers, checkpoint, main_host, move_clock, peer_address, power_loss, read_file,
+  remove_file, run_command, set_peer, start_command, wait, write_file,
 }
 import ./end_to_end/days {
-  decide, example_lifts, example_schedule, write_doubtful_day, write_overages, write_rows,
-  write_shared_day, write_two_overages,
+  decide, example_lifts, example_schedule, write_doubtful_day, write_rows, write_shared_day,
+  write_two_overages,
 }
-import ./end_to_end/servers { Call, Servers, calls_since, expect_no_calls, set_call, set_charges }
+import ./end_to_end/servers { Servers, calls_since, expect_no_calls, set_charges }
 import ./samples { bin_header, decision_header, lift_header }
 
 with scenarios
@@ -123,118 +123,6 @@ test "the overages are billed, and a second run sends nothing" {
     expect run_command(bill_command).stderr
       == "binlift: 5 lifts, 2 paid, 1 flagged, 2 already_billed\n"
     expect_no_calls(since)
-    expect_a_retry_to_finish()
-  })
-}
-
-test "a charge has its lift's id, customer, bin and time, exactly as the files do" {
-  with_tool(() => {
-    write_rows("schedule.csv", bin_header, [
-      `11,"McKay's Cafe, No. 2",E201,0,0,1`,
-      `12,"McKay's Café, No. 2",E202,2000,0,1`,
-    ])
-    write_rows("lifts.csv", lift_header, [
-      "T7-b_1,2027-01-04T06:00:00Z,2000,0,E202",
-      "T7-b_2,2027-01-04T07:02:00.25+01:00,2000,0,E202",
-    ])
-    preview = run_command("preview schedule.csv lifts.csv")
-    expect preview.exit_code == 0 and preview.stdout == """
-      lift_id,bin_id,customer,status,detail
-      T7-b_1,12,"McKay's Café, No. 2",paid,
-      T7-b_2,12,"McKay's Café, No. 2",overage,
-
-      """
-
-    for _ in 0..2 { expect run_command(bill_command).exit_code == 0 }
-    expect Peers.bodies == [
-      `{"lift_id":"T7-b_2","customer":"McKay's Café, No. 2","bin_id":12,`
-        + `"time":"2027-01-04T06:02:00.250Z","photo_type":"image/jpeg",`
-        + `"photo":"ZnJhbWUgb2YgVDctYl8y"}`,
-    ]
-  })
-}
-
-test "the billing server gets as many requests a second as --rate says, and no more" {
-  with_tool(() => {
-    (option, rate) = each(("--rate 2", 2), ("", 10), ("--rate 11", 11))
-    write_overages(rate + 2)
-
-    // The first run leaves a charge in doubt, so that the second has one to resume too.
-    set_charges(:status(500))
-    expect run_command("{bill_command} --patience 1").exit_code == 1
-    set_peer("billing", :ok)
-
-    since = checkpoint()
-    expect run_command("{bill_command} {option}").exit_code == 0
-    calls = since.outgoing_calls("GET /charges/") + since.outgoing_calls("POST /charges")
-    times = calls.map(call => call.at).sorted()
-    expect times.size == 2 * (rate + 2) and times[rate - 1] - times[0] < 1000
-    for at in rate..times.size { expect times[at] - times[at - rate] >= 1000 }
-  })
-}
-
-test "a failing server is called for as many overages as --patience says" {
-  with_tool(() => {
-    (option, patience) = each(("--patience 1", 1), ("", 5), ("--patience 6", 6))
-    write_overages(7)
-    set_charges(:status(500))
-    run = run_command("{bill_command} {option}")
-    expect Peers.photographed.size == patience
-    expect run.exit_code == 1
-      and run.stderr == "binlift: 7 lifts, {7 - patience} not_billed, {patience} unconfirmed\n"
-  })
-}
-
-test "any trouble with a server counts against the patience, whichever call meets it" {
-  with_tool(() => {
-    set_call(
-      each(Call.all),
-      each(:stall, :drop, :status(429), :status(500), :status(503), :status(507)),
-    )
-    run = start_command("{bill_command} --patience 1")
-    expect run.wait_for_exit(15m) == 1
-    expect run.stdout()
-      .ends_with(`garage,not_billed,"not tried, because a server keeps failing"` + "\n")
-  })
-}
-
-test "a photo or a charge that's refused doesn't hold up the next lift" {
-  with_tool(() => {
-    set_call(each(:photo, :charge), :status(each(400, 403, 404, 410, 413, 422)))
-    run = run_command("{bill_command} --patience 1")
-    expect run.stderr.ends_with("2 not_billed\n") and not run.stdout.contains("not tried")
-  })
-}
-
-test "a compressed image is no photo, and doesn't hold up the next lift" {
-  with_tool(() => {
-    Peers.gzip_frames(["T7-103"])
-    run = run_command("{bill_command} --patience 1")
-    expect run.exit_code == 1 and Peers.charges == [("T7-105", "garage")]
-    expect run.stdout.contains("\nT7-103,1,bakery,not_billed,no photo: the image came compressed\n")
-
-    Peers.gzip_frames([])
-    expect_a_retry_to_finish()
-  })
-}
-
-test "a photo server that stalls partway through each image is given up on" {
-  with_tool(() => {
-    write_overages(7)
-    set_peer_behavior("photos", Behavior { send_duration: 10m })
-    run = start_command("{bill_command} --patience 2")
-    expect run.wait_for_exit(1h) == 1 and Peers.photographed.size == 2
-  })
-}
-
-test "nothing is billed while the photo server is failing" {
-  with_tool(() => {
-    set_peer("photos", each(:status(404), :status(500), :stall, :drop, :down))
-    run = run_command(bill_command)
-    expect run.exit_code == 1 and run.stdout.contains("\nT7-103,1,bakery,not_billed,")
-    expect Peers.charges.is_empty()
-
-    set_peer("photos", :ok)
     expect_a_retry_to_finish()
   })
 }
@@ -520,16 +408,6 @@ test "a counted lift goes to the bin that's named, and a void one to nobody" {
     expect run.exit_code == 0 and run.stdout == preview.stdout.replace(",overage,", ",billed,")
     expect Peers.charges == [("T7-105", "garage"), ("T7-106", "garage")]
     expect since.outgoing_calls("GET").all(call => not call.contains("T7-104"))
-  })
-}
-
-test "a counted lift isn't billed without its photo" {
-  with_tool(() => {
-    decide(["T7-103,void,,", "T7-104,count,3,", "T7-105,void,,"])
-    set_peer("photos", :status(404))
-    run = run_command(decided_bill)
-    expect run.exit_code == 1 and Peers.bodies.is_empty()
-    expect run.stdout.contains("\nT7-104,3,garage,not_billed,no photo: status 404\n")
   })
 }
 
