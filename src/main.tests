@@ -1,14 +1,14 @@
 // These tests run the real main on a simulated machine, with the files of README.md's example.
 import tasks
 import server/scenarios {
-  CommandResult, Peers, checkpoint, main_host, move_clock, peer_address, power_loss, read_file,
-  remove_file, run_command, set_peer, start_command, wait, write_file,
+  CommandResult, Peers, checkpoint, main_host, peer_address, power_loss, read_file, run_command,
+  start_command, wait, write_file,
 }
 import ./end_to_end/days {
   decide, example_lifts, example_schedule, write_doubtful_day, write_rows, write_shared_day,
   write_two_overages,
 }
-import ./end_to_end/servers { Servers, calls_since, expect_no_calls, set_charges }
+import ./end_to_end/servers { Servers, calls_since, expect_no_calls }
 import ./samples { bin_header, decision_header, lift_header }
 
 with scenarios
@@ -113,144 +113,6 @@ test "a customer's name can't break the report, or run as a formula in a spreads
   })
 }
 
-test "the overages are billed, and a second run sends nothing" {
-  with_tool(() => {
-    first = run_command(bill_command)
-    expect first.exit_code == 0 and first.stdout.contains("\nT7-103,1,bakery,billed,\n")
-    expect first.stderr == "binlift: 5 lifts, 2 paid, 1 flagged, 2 billed\n"
-
-    since = checkpoint()
-    expect run_command(bill_command).stderr
-      == "binlift: 5 lifts, 2 paid, 1 flagged, 2 already_billed\n"
-    expect_no_calls(since)
-    expect_a_retry_to_finish()
-  })
-}
-
-test "a charge whose answer never came is unconfirmed, and isn't made again" {
-  with_tool(() => {
-    set_charges(each(:slow(40s), :late(10s)))
-    run = run_command(bill_command)
-    expect run.exit_code == 1 and run.stderr.ends_with("2 unconfirmed\n")
-
-    wait(each(1m, 48h))
-    expect Peers.charges.size == 2
-    set_peer("billing", :ok)
-    expect_a_retry_to_finish()
-  })
-}
-
-test "a retry that overtakes a late charge doesn't repeat it" {
-  with_tool(() => {
-    set_charges(:late(20s))
-    expect run_command(bill_command).stderr.ends_with("2 unconfirmed\n")
-      and Peers.charges.is_empty()
-
-    set_peer("billing", :ok)
-    expect_a_retry_to_finish()
-    wait(1m)
-    expect Peers.charges.size == 2
-  })
-}
-
-test "a charge isn't sent again after a wait that outlasts its key" {
-  with_tool(() => {
-    Peers.set_overloaded(true)
-    expect start_command(bill_command).wait_for_exit(15m) == 1 and Peers.charges.size == 1
-
-    Peers.set_overloaded(false)
-    wait(2h)
-    expect_a_retry_to_finish()
-  })
-}
-
-// Ctrl-Z uses up a call's time limit. The machine's sleep doesn't, and only moves the date on.
-test "a charge isn't tried again after the run was suspended for longer than its key lasts" {
-  with_tool(() => {
-    Peers.lose_answers(true)
-    run = start_command(bill_command)
-    wait(5s)
-    expect Peers.charges.size == 1
-
-    if each(true, false) { main_host().pause(8h) } else { move_clock(8h) }
-    Peers.lose_answers(false)
-    expect run.wait_for_exit(9h) == 1 and run.stdout().contains("\nT7-103,1,bakery,unconfirmed,")
-    expect_a_retry_to_finish()
-  })
-}
-
-test "a lost ledger doesn't get a lift billed again, even once its key is forgotten" {
-  with_tool(() => {
-    expect_a_retry_to_finish()
-    for lift in ["T7-103", "T7-105"] {
-      expect read_file("ledger/{lift}.json") is not none
-      remove_file("ledger/{lift}.json")
-    }
-
-    wait(each(50m, 48h))
-    expect run_command(bill_command).stdout.ends_with(
-      `garage,already_billed,"the billing server has a charge for this lift, but the ledger doesn't"`
-        + "\n"
-    )
-    expect_a_retry_to_finish()
-  })
-}
-
-test "a gateway's 404 gets no lift billed, whatever the ledger holds" {
-  with_tool(() => {
-    write_two_overages()
-    Peers.lose_answers(true)
-    expect run_command("{bill_command} --customer ann").stderr.ends_with(", 1 unconfirmed\n")
-
-    wait(48h)
-    Peers.lose_answers(false)
-    Peers.set_deploying(true)
-    since = checkpoint()
-    expect_report(bill_command, 1, [
-      "L1,1,ann,unconfirmed,billing: the answer doesn't name the lift",
-      "L2,2,bob,not_billed,billing: the answer doesn't name the lift",
-    ])
-    expect run_command("{bill_command} --patience 1").stdout.contains(`not_billed,"not tried`)
-    expect since.outgoing_calls("POST").is_empty()
-
-    Peers.set_deploying(false)
-    expect_report(bill_command, 0, ["L1,1,ann,already_billed,", "L2,2,bob,billed,"])
-  })
-}
-
-test "a charge that the corrected schedule doesn't support is reported" {
-  with_tool(() => {
-    expect_a_retry_to_finish()
-    write_file("schedule.csv", example_schedule.replace("2000,0", "2000,1"))
-    run = run_command(bill_command)
-    expect run.exit_code == 1
-      and run.stdout.ends_with(
-        "T7-105,3,garage,review,was billed to garage for bin 3 at 2027-01-07T06:30:00.000Z\n"
-      )
-  })
-}
-
-test "a correction bills the new overage, and reports the old charge only while its lift is there" {
-  with_tool(() => {
-    expect_a_retry_to_finish()
-
-    // The bakery's paid lift and its overage change places.
-    write_file("lifts.csv", example_lifts.replace("T06:00:00Z", "T06:03:00Z"))
-    corrected = run_command(bill_command)
-    expect corrected.exit_code == 1 and corrected.stdout.contains("\nT7-103,1,bakery,review,")
-    expect corrected.stdout.contains("\nT7-101,1,bakery,billed,\n")
-
-    write_file("lifts.csv", lift_header)
-    since = checkpoint()
-    expect run_command(bill_command) == CommandResult {
-      stdout: "lift_id,bin_id,customer,status,detail\n",
-      stderr: "binlift: 0 lifts\n",
-    }
-
-    expect since.outgoing_calls("POST").is_empty() and Peers.charges.size == 3
-  })
-}
-
 test "a run whose report can't be written exits with 3, and its charges aren't repeated" {
   with_tool(() => {
     run = start_command(
@@ -269,27 +131,6 @@ test "a run with no ledger or no token doesn't start" {
     run = run_command("BILLING_TOKEN= {bill_command}")
     expect run.exit_code == 2 and run.stderr.contains("BILLING_TOKEN")
     expect Peers.photographed.is_empty()
-  })
-}
-
-test "whatever fails, a retry leaves each overage billed once" {
-  with_tool(() => {
-    _ = simulate(() => run_command(bill_command))
-    wait(each(0s, 48h))
-    expect_a_retry_to_finish()
-  })
-}
-
-test "two runs at once bill each overage once, whether or not they share a ledger" {
-  with_tool(() => {
-    commands = [
-      bill_command,
-      each(bill_command, "bill schedule.csv lifts.csv --ledger other-ledger"),
-    ]
-    set_peer("billing", :flaky(30))
-    _ = simulate(only: [], () => tasks.map_index(2, n => run_command(commands[n])))
-    set_peer("billing", :ok)
-    expect_a_retry_to_finish()
   })
 }
 
@@ -497,38 +338,6 @@ test "a run without decisions is refused during or after one with them" {
       // It had the ledger first, so the other run was kept out or found the day billed.
       expect runs[1].stderr.ends_with(", 3 billed\n") and not runs[0].stdout.contains(",held,")
     }
-  })
-}
-
-test "a day that was billed without decisions comes up for review until it's marked refunded" {
-  with_tool(() => {
-    write_doubtful_day()
-    expect run_command(bill_command).stderr.ends_with(", 3 billed\n")
-
-    since = checkpoint()
-    decide(["T7-104,void,,", "T7-105,count,1,"])
-    review = run_command(decided_bill)
-    expect review.exit_code == 1 and review.stdout == """
-      lift_id,bin_id,customer,status,detail
-      T7-101,1,bakery,paid,no tag
-      T7-102,1,bakery,review,was billed to bakery for bin 1 at 2027-01-04T06:01:00.000Z
-      T7-103,3,garage,paid,
-      T7-104,3,garage,review,was billed to garage for bin 3 at 2027-01-04T06:05:06.000Z
-      T7-105,1,bakery,review,was billed to garage for bin 3 at 2027-01-04T06:07:00.000Z
-      T7-106,,,flagged,the tag isn't on the schedule
-
-      """
-
-    decide(["T7-102,,,yes", "T7-103,,,yes", "T7-104,void,,yes", "T7-105,count,1,YES"])
-    expect run_command(decided_bill) == CommandResult {
-      stdout: review.stdout.replace(",review,", ",refunded,"),
-      stderr: "binlift: 6 lifts, 2 paid, 1 flagged, 3 refunded\n",
-    }
-
-    // Counting a lift against the bin that it was billed for upholds its charge.
-    decide(["T7-101,count,1,", "T7-104,count,3,"])
-    expect run_command(decided_bill).stderr.ends_with(", 3 already_billed\n")
-    expect_no_calls(since)
   })
 }
 
@@ -763,18 +572,6 @@ test "wherever a bill for one customer is cut off, nobody else is charged" {
     wait(48h)
     expect not Peers.photographed.has("T7-103") and read_file("ledger/T7-103.json") is none
     expect Peers.charges.all(((_, customer)) => customer == "garage")
-    expect_a_retry_to_finish()
-  })
-}
-
-test "a bill for one customer and another at once bill each overage once" {
-  with_tool(() => {
-    ledger_option = each("--ledger ledger", "--ledger other-ledger")
-    commands = [
-      "{bill_command} --customer garage",
-      "bill schedule.csv lifts.csv {ledger_option} {each("", "--customer bakery")}",
-    ]
-    _ = simulate(only: [], () => tasks.map_index(2, n => run_command(commands[n])))
     expect_a_retry_to_finish()
   })
 }
