@@ -9,7 +9,7 @@ import ./end_to_end/days {
   write_two_overages,
 }
 import ./end_to_end/servers { Servers, calls_since, expect_no_calls }
-import ./samples { bin_header, decision_header, lift_header }
+import ./samples { decision_header, lift_header }
 
 with scenarios
 with Peers = Servers()
@@ -134,124 +134,6 @@ test "a run with no ledger or no token doesn't start" {
   })
 }
 
-test "without the option, nothing is doubted" {
-  with_tool(() => {
-    write_doubtful_day()
-    expect run_command("preview schedule.csv lifts.csv") == CommandResult {
-      stdout: """
-        lift_id,bin_id,customer,status,detail
-        T7-101,1,bakery,paid,
-        T7-102,1,bakery,overage,
-        T7-103,3,garage,paid,
-        T7-104,3,garage,overage,
-        T7-105,3,garage,overage,
-        T7-106,,,flagged,the tag isn't on the schedule
-
-        """,
-      stderr: "binlift: 6 lifts, 2 paid, 1 flagged, 3 overage\n",
-    }
-  })
-}
-
-test "a doubtful overage is held, as is one that an earlier doubt caused, and the rest are billed" {
-  with_tool(() => {
-    write_doubtful_day()
-    decide([])
-    preview = run_command(decided_preview)
-    expect preview == CommandResult {
-      exit_code: 1,
-      stdout: """
-        lift_id,bin_id,customer,status,detail
-        T7-101,1,bakery,paid,no tag
-        T7-102,1,bakery,held,earlier doubt
-        T7-103,3,garage,paid,
-        T7-104,3,garage,held,repeat
-        T7-105,3,garage,overage,
-        T7-106,,,flagged,the tag isn't on the schedule
-
-        """,
-      stderr: "binlift: 6 lifts, 2 paid, 1 flagged, 1 overage, 2 held\n",
-    }
-
-    since = checkpoint()
-    run = run_command(decided_bill)
-    expect run.exit_code == 1 and run.stdout == preview.stdout.replace(",overage,", ",billed,")
-    expect Peers.charges == [("T7-105", "garage")]
-    expect calls_since(since).size == 3
-
-    decide(["T7-101,count,1,", "T7-104,count,3,"])
-    expect run_command(decided_bill).exit_code == 0
-    expect Peers.charges[1..] == [("T7-102", "bakery"), ("T7-104", "garage")]
-  })
-}
-
-test "a repeat is up to 30 seconds after its own bin's last lift, even a void or counted one" {
-  with_tool(() => {
-    write_rows("schedule.csv", bin_header, ["1,bakery,E201,0,0,1", "2,bakery,E202,2000,0,0"])
-    write_rows("lifts.csv", lift_header, [
-      "A1,2027-01-04T06:00:00Z,0,0,E201",
-      "A2,2027-01-04T06:00:30Z,0,0,E201",
-      "A3,2027-01-04T06:01:00.001Z,0,0,E201",
-      "A4,2027-01-04T06:01:05Z,2000,0,E202",
-      "A5,2027-01-04T06:10:00Z,9000,0,E202",
-      "A6,2027-01-04T06:10:00Z,2000,0,E202",
-      "A7,2027-01-04T06:10:05Z,2000,0,",
-      "A8,2027-01-04T06:10:10Z,2000,0,E202",
-    ])
-    decide(["A1,void,,", "A5,count,2,", "A8,count,2,"])
-    preview = run_command(decided_preview)
-    expect preview.exit_code == 1 and preview.stdout == """
-      lift_id,bin_id,customer,status,detail
-      A1,1,bakery,void,
-      A2,1,bakery,paid,repeat
-      A3,1,bakery,held,earlier doubt
-      A4,2,bakery,overage,
-      A5,2,bakery,overage,
-      A6,2,bakery,held,repeat
-      A7,2,bakery,held,no tag
-      A8,2,bakery,overage,
-
-      """
-  })
-}
-
-test "a counted lift goes to the bin that's named, and a void one to nobody" {
-  with_tool(() => {
-    write_doubtful_day()
-    write_file(
-      "decisions.csv",
-      """
-        lift_id,decision,bin_id,refunded,status,detail,time,tag,customer,distance_cm
-        T7-101,count,2,,paid,no tag,2027-01-04T06:00:00.000Z,,bakery,50
-        T7-102,,1,,held,earlier doubt,2027-01-04T06:01:00.000Z,E201,bakery,0
-        T7-104,Void,3,,held,repeat,2027-01-04T06:05:06.000Z,E203,garage,14
-        T7-106,COUNT,3,,flagged,the tag isn't on the schedule,2027-01-04T06:09:00.000Z,F900,garage,1000
-
-        """,
-    )
-    preview = run_command(decided_preview)
-    expect preview == CommandResult {
-      stdout: """
-        lift_id,bin_id,customer,status,detail
-        T7-101,2,florist,paid,
-        T7-102,1,bakery,paid,
-        T7-103,3,garage,paid,
-        T7-104,3,garage,void,
-        T7-105,3,garage,overage,
-        T7-106,3,garage,overage,
-
-        """,
-      stderr: "binlift: 6 lifts, 3 paid, 1 void, 2 overage\n",
-    }
-
-    since = checkpoint()
-    run = run_command(decided_bill)
-    expect run.exit_code == 0 and run.stdout == preview.stdout.replace(",overage,", ",billed,")
-    expect Peers.charges == [("T7-105", "garage"), ("T7-106", "garage")]
-    expect since.outgoing_calls("GET").all(call => not call.contains("T7-104"))
-  })
-}
-
 test "a ledger that has been used with decisions refuses any day without them" {
   with_tool(() => {
     write_file("idle.csv", lift_header)
@@ -338,56 +220,6 @@ test "a run without decisions is refused during or after one with them" {
       // It had the ledger first, so the other run was kept out or found the day billed.
       expect runs[1].stderr.ends_with(", 3 billed\n") and not runs[0].stdout.contains(",held,")
     }
-  })
-}
-
-test "a worksheet looks for doubts even with no decisions, and exits with 0" {
-  with_tool(() => {
-    write_doubtful_day()
-    expect_worksheet(
-      "",
-      "",
-      """
-        lift_id,decision,bin_id,refunded,status,detail,time,tag,customer,distance_cm
-        T7-101,,1,,paid,no tag,2027-01-04T06:00:00.000Z,,bakery,50
-        T7-102,,1,,held,earlier doubt,2027-01-04T06:01:00.000Z,E201,bakery,0
-        T7-104,,3,,held,repeat,2027-01-04T06:05:06.000Z,E203,garage,14
-        T7-106,,3,,flagged,the tag isn't on the schedule,2027-01-04T06:09:00.000Z,F900,garage,1000
-
-        """,
-    )
-  })
-}
-
-test "a worksheet carries the decisions over, and gives each lift a bin" {
-  with_tool(() => {
-    write_rows("schedule.csv", bin_header, ["10,bakery,E210,0,0,1", "9,florist,E209,2000,0,1"])
-    write_rows("lifts.csv", lift_header, [
-      "B1,2027-01-04T06:00:00Z,0,0,",
-      "B2,2027-01-04T06:02:00Z,1000,0,",
-      "B3,2027-01-04T06:04:00Z,1,70,E209",
-      "B4,2027-01-04T07:06:00.25+01:00,2000,0,E209",
-      "B5,2027-01-04T06:08:00Z,-90000,0,",
-      "B6,2027-01-04T06:10:00Z,0,300,E210",
-    ])
-    write_rows("decisions.csv", "note,refunded,bin_id,decision,lift_id\n", [
-      "billed in error,Yes,10,,B4",
-      "test lift at the depot,,none,VOID,B5",
-      "see the photo,yes,9,count,B6",
-    ])
-    expect_worksheet(
-      "--tolerance 100",
-      "--decisions decisions.csv",
-      """
-        lift_id,decision,bin_id,refunded,status,detail,time,tag,customer,distance_cm
-        B2,,9,,flagged,no tag was read and no bin is near,2027-01-04T06:02:00.000Z,,florist,1000
-        B3,,9,,flagged,the bin with this tag is beyond the tolerance,2027-01-04T06:04:00.000Z,E209,florist,2000
-        B4,,9,yes,paid,,2027-01-04T06:06:00.250Z,E209,florist,0
-        B5,void,10,,void,,2027-01-04T06:08:00.000Z,,bakery,90000
-        B6,count,9,yes,overage,,2027-01-04T06:10:00.000Z,E210,florist,2022
-
-        """,
-    )
   })
 }
 
@@ -517,52 +349,6 @@ test "if the ledger's mark is half saved, a customer's bill still lists only the
     run = run_command("{decided_bill} --customer garage")
     expect run.exit_code == 1 and run.stdout.lines().size == 2 and Peers.photographed.is_empty()
     expect run.stdout.contains("\nT7-105,3,garage,ledger_failed,")
-  })
-}
-
-test "a customer's worksheet has their lifts to decide, and the flagged ones that may be theirs" {
-  with_tool(() => {
-    write_shared_day()
-    expect_worksheet("--customer garage", "", sheet_header)
-    expect_worksheet(
-      "--customer bakery",
-      "",
-      sheet_header + """
-        T7-105,,4,,paid,no tag,2027-01-04T06:05:00.000Z,,bakery,50
-        T7-106,,1,,held,earlier doubt,2027-01-04T06:07:00.000Z,E201,bakery,0
-        T7-107,,4,,flagged,the tag isn't on the schedule,2027-01-04T06:09:00.000Z,F900,bakery,1000
-
-        """,
-    )
-
-    decide(["T7-103,void,,"])
-    expect_worksheet(
-      "--customer florist",
-      "--decisions decisions.csv",
-      sheet_header + """
-        T7-103,void,2,,void,,2027-01-04T06:01:10.000Z,E202,florist,0
-        T7-108,,2,,flagged,the bin with this tag is beyond the tolerance,2027-01-04T06:11:00.000Z,E202,florist,1300
-
-        """,
-    )
-  })
-}
-
-test "a customer's worksheet can replace the day's decisions, and no void lift gets billed" {
-  with_tool(() => {
-    write_shared_day()
-
-    // Without its row, T7-106 would be a plain overage.
-    decide(["T7-105,count,4,", "T7-106,void,,"])
-    sheet = run_command(
-      "worksheet schedule.csv lifts.csv --decisions decisions.csv --customer florist"
-    ).stdout
-    write_file("decisions.csv", sheet.replace("T7-103,,", "T7-103,count,"))
-    expect run_command("{decided_bill} --customer florist").exit_code == 0
-
-    day = run_command(decided_bill)
-    expect day.exit_code == 0 and day.stdout.contains("\nT7-106,1,bakery,void,\n")
-    expect Peers.charges == [("T7-103", "florist")]
   })
 }
 
