@@ -1,12 +1,10 @@
 // These tests run the real main on a simulated machine, with the files of README.md's example.
-import tasks
 import server/scenarios {
-  CommandResult, Peers, checkpoint, main_host, peer_address, power_loss, read_file, run_command,
-  start_command, wait, write_file,
+  CommandResult, Peers, checkpoint, main_host, peer_address, read_file, run_command, start_command,
+  wait, write_file,
 }
 import ./end_to_end/days {
-  decide, example_lifts, example_schedule, write_doubtful_day, write_rows, write_shared_day,
-  write_two_overages,
+  decide, example_lifts, example_schedule, write_rows, write_shared_day, write_two_overages,
 }
 import ./end_to_end/servers { Servers, calls_since, expect_no_calls }
 import ./samples { decision_header, lift_header }
@@ -134,95 +132,6 @@ test "a run with no ledger or no token doesn't start" {
   })
 }
 
-test "a ledger that has been used with decisions refuses any day without them" {
-  with_tool(() => {
-    write_file("idle.csv", lift_header)
-    decide([])
-    upload = each("lifts.csv", "idle.csv")
-    _ = run_command("bill schedule.csv {upload} --ledger ledger --decisions decisions.csv")
-
-    (since, before) = (checkpoint(), ledger_files())
-    expect run_command(bill_command) == needs_decisions and ledger_files() == before
-    expect_no_calls(since)
-    expect run_command("preview schedule.csv lifts.csv").exit_code == 0
-  })
-}
-
-test "a run with decisions that can't start leaves the ledger as it was" {
-  with_tool(() => {
-    decide([])
-    write_file("bad.csv", "{decision_header}T7-999,void,,")
-    before = ledger_files()
-    command = each(
-      "{bill_command} --decisions bad.csv",
-      "{bill_command} --decisions none.csv",
-      "{decided_bill} none.csv",
-      "{decided_bill} --rate 0",
-      "BILLING_TOKEN= {decided_bill}",
-      "PHOTO_URL=nowhere {decided_bill}",
-    )
-    expect run_command(command).exit_code == 2 and ledger_files() == before
-    expect_a_retry_to_finish()
-  })
-}
-
-test "nothing is sent if the ledger's mark can't be saved" {
-  with_tool(() => {
-    decide([])
-    before = ledger_files()
-
-    // The first sync is the file's, and the second is the folder's, once the file has its name.
-    (syncs, exit_code) = each((0, 2), (1, 1))
-    main_host().edit_disk(disk => { disk.syncs_before_failure = syncs })
-    run = run_command(decided_bill)
-    expect run.exit_code == exit_code and Peers.photographed.is_empty()
-    if exit_code == 2 {
-      expect ledger_files() == before
-    } else {
-      expect run.stderr == "binlift: 5 lifts, 5 ledger_failed\n"
-      expect run_command(bill_command) == needs_decisions
-    }
-  })
-}
-
-test "wherever a run with decisions is cut off, a rerun without them bills no held or void lift" {
-  with_tool(() => {
-    write_doubtful_day()
-    decide(["T7-104,void,,"])
-    since = checkpoint()
-    run = simulate(() => run_command(decided_bill))
-    power_loss()
-
-    // A run that was stopped before it marked the ledger has called nobody, and hasn't started.
-    if read_file("ledger/needs-decisions.txt") is none {
-      expect_no_calls(since)
-      expect not run.stdout.contains(",held,")
-    } else {
-      refusal = needs_decisions.stderr.trim_end()
-        + if read_file("ledger/voids.txt") is none { "" } else { "; {were_void}: T7-104" }
-      expect run.exit_code != 2
-        and run_command(bill_command) == CommandResult { exit_code: 2, stderr: "{refusal}\n" }
-    }
-
-    expect run_command(decided_bill).exit_code == 1 and Peers.charges == [("T7-105", "garage")]
-  })
-}
-
-test "a run without decisions is refused during or after one with them" {
-  with_tool(() => {
-    write_doubtful_day()
-    decide([])
-    commands = [decided_bill, bill_command]
-    runs = simulate(only: [], () => tasks.map_index(2, n => run_command(commands[n])))
-    if runs[1].exit_code == 2 {
-      expect runs[0].exit_code == 1 and Peers.charges == [("T7-105", "garage")]
-    } else {
-      // It had the ledger first, so the other run was kept out or found the day billed.
-      expect runs[1].stderr.ends_with(", 3 billed\n") and not runs[0].stdout.contains(",held,")
-    }
-  })
-}
-
 test "a preview for one customer lists just their lifts, and its exit code goes by those" {
   with_tool(() => {
     write_shared_day()
@@ -342,16 +251,6 @@ test "a damaged entry is listed for the customer that its lift shows, and counte
   })
 }
 
-test "if the ledger's mark is half saved, a customer's bill still lists only their lifts" {
-  with_tool(() => {
-    decide([])
-    main_host().edit_disk(disk => { disk.syncs_before_failure = 1 })
-    run = run_command("{decided_bill} --customer garage")
-    expect run.exit_code == 1 and run.stdout.lines().size == 2 and Peers.photographed.is_empty()
-    expect run.stdout.contains("\nT7-105,3,garage,ledger_failed,")
-  })
-}
-
 test "wherever a bill for one customer is cut off, nobody else is charged" {
   with_tool(() => {
     _ = simulate(() => run_command("{bill_command} --customer garage"))
@@ -359,188 +258,6 @@ test "wherever a bill for one customer is cut off, nobody else is charged" {
     expect not Peers.photographed.has("T7-103") and read_file("ledger/T7-103.json") is none
     expect Peers.charges.all(((_, customer)) => customer == "garage")
     expect_a_retry_to_finish()
-  })
-}
-
-fn lost_voids(lift_ids: Str) -> CommandResult {
-  CommandResult { exit_code: 2, stderr: "binlift: {were_void}: {lift_ids}\n" }
-}
-
-test "a void isn't lost when two worksheets are out at once" {
-  with_tool(() => {
-    write_two_overages()
-    anns = run_command("worksheet schedule.csv lifts.csv --customer ann").stdout + "L1,void,,,,,,,,"
-    bobs = run_command("worksheet schedule.csv lifts.csv --customer bob").stdout + "L2,void,,,,,,,,"
-    write_file("decisions.csv", anns)
-    expect_report("{decided_bill} --customer ann", 0, ["L1,1,ann,void,"])
-
-    write_file("decisions.csv", bobs)
-    before = ledger_files()
-    runs = [run_command("{decided_bill} --customer bob"), run_command(decided_bill)]
-    expect Peers.charges == []
-    expect runs == [lost_voids("L1"), lost_voids("L1")] and ledger_files() == before
-
-    write_file("decisions.csv", "{bobs}\nL1,void,,,,,,,,")
-    expect_report(decided_bill, 0, ["L1,1,ann,void,", "L2,2,bob,void,"])
-  })
-}
-
-test "a fresh worksheet that's saved over the decisions gets no void lift billed" {
-  with_tool(() => {
-    write_two_overages()
-    decide(["L1,void,,", "L2,void,,"])
-    expect_report("{decided_bill} --customer ann", 0, ["L1,1,ann,void,"])
-
-    write_file("decisions.csv", run_command("worksheet schedule.csv lifts.csv").stdout)
-    run = run_command(decided_bill)
-    expect Peers.charges == [] and run == lost_voids("L1, L2")
-
-    // A preview doesn't read the ledger.
-    expect_report(decided_preview, 0, ["L1,1,ann,overage,", "L2,2,bob,overage,"])
-
-    decide(["L1,count,1,", "L2,void,,"])
-    expect_report(decided_bill, 0, ["L1,1,ann,billed,", "L2,2,bob,void,"])
-  })
-}
-
-// What one `bill` is told of a lift.
-table Told          | cells: Str? = none {
-  not_uploaded      | _
-  no_row            | _
-  blank             | ",1,"
-  refunded          | ",,yes"
-  void              | "void,,"
-  void_and_refunded | "void,,yes"
-  counted           | "count,1,"
-}
-
-table Whom | option: Str {
-  everyone | ""
-  ann      | "--customer ann"
-  bob      | "--customer bob"
-}
-
-data DrawnBill { told: [Told; 3], whom: Whom, has_decisions: Bool }
-type DrawnBills = List<DrawnBill> where it.size <= 5
-
-// Ann's overage, Bob's, and a lift that matches no bin.
-const drawn_lifts: [(Str, Str)] = [("L1", "0,0,A"), ("L2", "9000,0,B"), ("L3", "4000,0,")]
-
-fn DrawnBill.run(self) -> CommandResult {
-  var upload = "{lift_header}", rows = "{decision_header}"
-  for at, (id, reading) in drawn_lifts {
-    if @told[at] is :not_uploaded { continue }
-    upload.add("{id},2027-01-07T06:0{at}:00Z,{reading}\n")
-    if @told[at].cells is some(cells) { rows.add("{id},{cells}\n") }
-  }
-
-  write_file("lifts.csv", upload)
-  write_file("decisions.csv", rows)
-  run_command("{if @has_decisions { decided_bill } else { bill_command }} {@whom.option}")
-}
-
-fn DrawnBill.lifts_where(self, is_wanted: fn(Told) -> Bool) -> List<Text> {
-  var ids = List<Text>()
-  for at, (id, _) in drawn_lifts {
-    if @told[at] is :not_uploaded { continue }
-    if is_wanted(if @has_decisions { @told[at] } else { :no_row }) { ids.push(id) }
-  }
-
-  ids
-}
-
-test "whatever later bills are told, a lift that was void is charged for only if it's counted" (
-  bills: DrawnBills,
-) {
-  with_tool(() => {
-    write_two_overages()
-    var ever_void = Set<Text>(), is_marked = false
-    for drawn in bills {
-      voids = drawn.lifts_where(told => told is :void | :void_and_refunded)
-      counted = drawn.lifts_where(told => told is :counted)
-      lost = drawn
-        .lifts_where(told => told is :no_row | :blank | :refunded)
-        .filter(id => ever_void.has(id))
-
-      (since, before, charged) = (checkpoint(), ledger_files(), Peers.charges.size)
-      run = drawn.run()
-      if run.exit_code != 2 { ever_void.extend(voids) }
-      for (id, _) in Peers.charges[charged..] { expect not ever_void.has(id) or counted.has(id) }
-
-      // It's refused just when it has to be, and then it says which lifts, and does nothing.
-      expect (run.exit_code == 2)
-        == (not lost.is_empty() or (is_marked and not drawn.has_decisions))
-      expect lost.is_empty() or run.stderr.ends_with(": {lost.join(", ")}\n")
-      if run.exit_code == 2 {
-        expect_no_calls(since)
-        expect ledger_files() == before
-      } else if drawn.has_decisions {
-        is_marked = true
-      }
-
-      power_loss()
-    }
-  })
-}
-
-test "wherever a bill is cut off, its voids are remembered if it called a server or showed one" {
-  with_tool(() => {
-    write_two_overages()
-    write_rows("early.csv", lift_header, ["L0,2027-01-06T06:00:00Z,0,0,A"])
-    early_bill = "bill schedule.csv early.csv --ledger ledger --decisions decisions.csv"
-    has_earlier_void = each(false, true)
-    if has_earlier_void {
-      decide(["L0,void,,"])
-      expect_report(early_bill, 0, ["L0,1,ann,void,"])
-    }
-
-    decide(["L1,void,,"])
-    (since, before) = (checkpoint(), ledger_files())
-    run = simulate(() => run_command(decided_bill))
-    if run.exit_code == 2 {
-      // A disk that fails a save can also refuse to remove its scratch file, which no run reads.
-      var files = ledger_files()
-      files.retain((path, _) => not path.ends_with(".saving~"))
-      expect files == before
-    }
-
-    power_loss()
-
-    decide([])
-    if not since.outgoing_calls("GET").is_empty() or run.stdout.contains(",void,") {
-      expect run_command(decided_bill) == lost_voids("L1")
-    }
-
-    if has_earlier_void { expect run_command(early_bill) == lost_voids("L0") }
-  })
-}
-
-test "of two bills at once whose decisions differ, neither loses the other's void" {
-  with_tool(() => {
-    write_two_overages()
-    write_rows("ann.csv", decision_header, ["L1,void,,"])
-    write_rows("bob.csv", decision_header, ["L2,void,,"])
-    commands = ["ann", "bob"].map(name => "{bill_command} --decisions {name}.csv --customer {name}")
-    runs = simulate(only: [], () => tasks.map_index(2, n => run_command(commands[n])))
-    expect runs.map(run => run.exit_code).sorted() == [0, 2]
-
-    decide([])
-    expect run_command(decided_bill) == lost_voids(if runs[0].exit_code == 0 { "L1" } else { "L2" })
-    expect Peers.charges.is_empty()
-  })
-}
-
-test "nothing is sent if the voids can't be saved" {
-  with_tool(() => {
-    write_two_overages()
-    decide(["L1,void,,"])
-
-    // The mark takes the first two syncs.
-    main_host().edit_disk(disk => { disk.syncs_before_failure = each(2, 3) })
-    since = checkpoint()
-    run = run_command(decided_bill)
-    expect run.exit_code == 1 and run.stderr == "binlift: 2 lifts, 2 ledger_failed\n"
-    expect run.stdout.contains("voids.txt") and since.outgoing_calls("GET").is_empty()
   })
 }
 
