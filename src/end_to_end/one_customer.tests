@@ -6,7 +6,7 @@ import /src/main {
   bill_command, decided_bill, decided_preview, expect_a_retry_to_finish, expect_refusal,
   expect_report, ledger_files, needs_decisions, report_header, with_tool,
 }
-import /src/samples { lift_header }
+import /src/samples { bin_header, lift_header }
 import ./days { decide, write_rows, write_shared_day }
 import ./servers { Servers, calls_since, expect_no_calls }
 
@@ -91,6 +91,29 @@ test "a bill for one customer calls nobody for the others, and says that it has 
     expect_a_retry_to_finish()
     expect run_command("{bill_command} --customer garage").stderr
       == "binlift: 1 lift, 1 already_billed\n"
+  })
+}
+
+test "a bill for one customer counts the others' held, unconfirmed and review lifts as left" {
+  with_tool(() => {
+    write_rows("schedule.csv", bin_header, ["1,ann,A,0,0,0", "2,bob,B,9000,0,0"])
+    write_rows("lifts.csv", lift_header, [
+      "voided-later,2027-01-07T06:00:00Z,9000,0,B",
+      "answer-lost,2027-01-07T06:05:00Z,9000,0,B",
+      "no-tag,2027-01-07T06:10:00Z,9000,0,",
+      "anns,2027-01-07T06:15:00Z,0,0,A",
+    ])
+    decide([])
+    Peers.lose_answers(true)
+    expect run_command("{decided_bill} --customer bob").stderr.ends_with("1 held, 2 unconfirmed\n")
+
+    Peers.lose_answers(false)
+    decide(["voided-later,void,,"])
+    expect run_command("{decided_bill} --customer ann") == CommandResult {
+      stdout: "{report_header}anns,1,ann,billed,\n",
+      stderr: "binlift: left for a run without --customer: 3 lifts, 1 held, 1 unconfirmed, 1 review\n"
+        + "binlift: 1 lift, 1 billed\n",
+    }
   })
 }
 
