@@ -1,6 +1,6 @@
 // How the schedule, the uploads and the decisions are read, and what gets them refused.
 import server/scenarios { CommandResult, Peers, run_command, write_file }
-import /src/main { expect_refusal, with_tool }
+import /src/main { decided_preview, expect_refusal, expect_report, with_tool }
 import /src/samples { bin_header, lift_header }
 import ./days { decide, example_lifts, example_schedule, write_doubtful_day, write_rows }
 import ./servers { Servers }
@@ -30,6 +30,21 @@ test "the order of the uploads and of their rows makes no difference" {
   })
 }
 
+test "an upload that repeats another's lift with one change is refused" {
+  with_tool(() => {
+    write_rows("schedule.csv", bin_header, ["1,ann,A,0,0,0"])
+    write_rows("early.csv", lift_header, [
+      "L1,2027-01-07T06:00:00Z,0,0,A",
+      "L2,2027-01-07T06:05:00Z,0,0,A",
+    ])
+    write_rows("late.csv", lift_header, [
+      "L1,2027-01-07T06:00:00Z,0,0,A",
+      "L2,2027-01-07T06:05:00Z,1,0,A",
+    ])
+    expect_refusal("schedule.csv early.csv late.csv", "two different lifts have the id L2")
+  })
+}
+
 test "bad input is refused with the reason, and no report" {
   with_tool(() => {
     write_file("clash.csv", "{lift_header}T7-101,2027-01-07T05:00:00Z,400,0,E202\n")
@@ -47,6 +62,38 @@ test "bad input is refused with the reason, and no report" {
     }
 
     expect Peers.photographed.is_empty()
+  })
+}
+
+test "decisions that a spreadsheet saved are read, whatever their ids look like" {
+  with_tool(() => {
+    write_rows("schedule.csv", bin_header, ["1,ann,A,0,0,0", "2,=B1,B,9000,0,0"])
+    write_rows("lifts.csv", lift_header, [
+      "-L1,2027-01-07T06:00:00Z,0,0,A",
+      "007,2027-01-07T06:02:00Z,0,0,A",
+      "L3,2027-01-07T06:05:00Z,9000,0,B",
+    ])
+    write_file(
+      "decisions.csv",
+      "\u{feff}lift_id,decision,bin_id,refunded\r\n'-L1, void ,,\r\n,,,\r\n007,,2,\r\n",
+    )
+    expect_report(decided_preview, 0, [
+      `"'-L1","1","ann","void",""`,
+      "007,1,ann,overage,",
+      `"L3","2","'=B1","overage",""`,
+    ])
+  })
+}
+
+test "a lift can't be in the decisions twice, even with the same ruling" {
+  with_tool(() => {
+    write_rows("schedule.csv", bin_header, ["1,ann,A,0,0,0"])
+    write_rows("lifts.csv", lift_header, ["L1,2027-01-07T06:00:00Z,0,0,A"])
+    decide(["L1,void,,", "L1,void,,"])
+    expect_refusal(
+      "schedule.csv lifts.csv --decisions decisions.csv",
+      `decisions.csv: lift "L1" is listed twice`,
+    )
   })
 }
 

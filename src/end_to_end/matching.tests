@@ -1,12 +1,56 @@
 // Which bin a lift matches: the tolerance and the tags.
 import server/scenarios { Peers, run_command, write_file }
-import /src/main { expect_worksheet, sheet_header, with_tool }
+import /src/main { expect_report, expect_worksheet, sheet_header, with_tool }
 import /src/samples { bin_header, lift_header }
 import ./days { write_rows }
 import ./servers { Servers }
 
 with scenarios
 with Peers = Servers()
+
+test "the nearest bin wins, then the lower id, and the tolerance includes its edge" {
+  with_tool(() => {
+    write_rows("schedule.csv", bin_header, [
+      "10,ann,,-100,0,1",
+      "9,bob,,100,0,1",
+      "11,cy,C,5000,0,2",
+    ])
+    write_rows("lifts.csv", lift_header, [
+      "A1,2027-01-07T06:00:00Z,0,0,",
+      "A2,2027-01-07T06:01:00Z,-1,0,",
+      "A3,2027-01-07T06:02:00Z,5300,400,",
+      "A4,2027-01-07T06:03:00Z,5300,401,",
+      "A5,2027-01-07T06:04:00Z,0,50,",
+    ])
+    expect_report("preview schedule.csv lifts.csv", 0, [
+      "A1,9,bob,paid,",
+      "A2,10,ann,paid,",
+      "A3,11,cy,paid,",
+      "A4,,,flagged,no tag was read and no bin is near",
+      "A5,9,bob,overage,",
+    ])
+  })
+}
+
+test "a tag beats a nearer bin within the tolerance, and lifts at one time go by id" {
+  with_tool(() => {
+    write_rows("schedule.csv", bin_header, ["1,ann,A,0,0,1", "2,bob,B,300,0,0", "3,ann,C,9000,0,1"])
+    write_rows("lifts.csv", lift_header, [
+      "b,2027-01-07T06:00:00Z,0,0,A",
+      "a9,2027-01-07T06:00:00Z,0,0,A",
+      "a10,2027-01-07T07:00:00+01:00,0,0,A",
+      "c,2027-01-07T06:05:00Z,0,0,B",
+      "d,2027-01-07T06:06:00Z,-1,0,B",
+    ])
+    expect_report("preview schedule.csv lifts.csv --tolerance 300", 0, [
+      "a10,1,ann,paid,",
+      "a9,1,ann,paid,",
+      "b,1,ann,overage,",
+      "c,2,bob,overage,",
+      "d,,,flagged,the bin with this tag is beyond the tolerance",
+    ])
+  })
+}
 
 test "the tolerance can be set" {
   with_tool(() => {

@@ -58,6 +58,40 @@ test "a worksheet carries the decisions over, and gives each lift a bin" {
   })
 }
 
+test "a worksheet shows the largest id and distance, and a time to the microsecond" {
+  with_tool(() => {
+    write_rows("schedule.csv", bin_header, [
+      "18446744073709551615,ann,A,-1000000000,-1000000000,4294967295",
+    ])
+    write_rows("lifts.csv", lift_header, [
+      "L1,2027-01-07T07:00:00.000001+01:00,1000000000,1000000000,",
+    ])
+    expect_worksheet(
+      "",
+      "",
+      sheet_header + """
+        L1,,18446744073709551615,,flagged,no tag was read and no bin is near,2027-01-07T06:00:00.000001Z,,ann,2828427124
+
+        """,
+    )
+  })
+}
+
+test "a worksheet for a schedule with no bins suggests none" {
+  with_tool(() => {
+    write_rows("schedule.csv", bin_header, [])
+    write_rows("lifts.csv", lift_header, ["L1,2027-01-07T06:00:00Z,0,0,a"])
+    expect_worksheet(
+      "",
+      "",
+      sheet_header + """
+        L1,,,,flagged,the tag isn't on the schedule,2027-01-07T06:00:00.000Z,A,,
+
+        """,
+    )
+  })
+}
+
 test "a customer's worksheet has their lifts to decide, and the flagged ones that may be theirs" {
   with_tool(() => {
     write_shared_day()
@@ -80,6 +114,37 @@ test "a customer's worksheet has their lifts to decide, and the flagged ones tha
       sheet_header + """
         T7-103,void,2,,void,,2027-01-04T06:01:10.000Z,E202,florist,0
         T7-108,,2,,flagged,the bin with this tag is beyond the tolerance,2027-01-04T06:11:00.000Z,E202,florist,1300
+
+        """,
+    )
+  })
+}
+
+test "a customer's worksheet carries over the others' voids, counts and refunds" {
+  with_tool(() => {
+    write_rows("schedule.csv", bin_header, [
+      "1,bakery,E201,0,0,1",
+      "2,florist,E202,2000,0,1",
+      "3,garage,E203,4000,0,0",
+    ])
+    write_rows("lifts.csv", lift_header, [
+      "T1,2027-01-07T06:00:00Z,0,0,E201",
+      "T2,2027-01-07T06:00:10Z,0,0,E201",
+      "T3,2027-01-07T06:02:00Z,2000,0,E202",
+      "T4,2027-01-07T06:03:00Z,2030,40,",
+      "T5,2027-01-07T06:05:00Z,4000,0,E203",
+      "T6,2027-01-07T06:06:00Z,4000,0,",
+      "T7,2027-01-07T06:08:00Z,0,900,F900",
+    ])
+    decide(["T2,void,,", "T5,,,yes", "T7,count,1,"])
+    expect_worksheet(
+      "--customer florist",
+      "--decisions decisions.csv",
+      sheet_header + """
+        T2,void,1,,void,,2027-01-07T06:00:10.000Z,E201,bakery,0
+        T4,,2,,held,no tag,2027-01-07T06:03:00.000Z,,florist,50
+        T5,,3,yes,overage,,2027-01-07T06:05:00.000Z,E203,garage,0
+        T7,count,1,,overage,,2027-01-07T06:08:00.000Z,F900,bakery,900
 
         """,
     )
