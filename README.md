@@ -254,7 +254,7 @@ Proved of `bill`:
   as unconfirmed.
 - Every attempt at a charge has its lift's key, and starts within 15 minutes of the look-up, counting
   any time that the machine slept. The charge counts as not made only if each attempt wasn't sent or
-  got a 4xx other than 409, and as made only on a receipt that names the lift.
+  got a 4xx other than 408, 409 or 499, and as made only on a receipt that names the lift.
 - Every overage ends as `billed`, `already_billed` or `refunded`, or with a status that needs
   attention. With `--customer`, the report shows that only for the lifts that it lists.
 

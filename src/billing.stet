@@ -54,20 +54,21 @@ data NewCharge is Json {
   photo: List<u8>,
 }
 
-data Receipt is Json { lift_id: Text }
+// What's read of a receipt, and of the 404 which says that a lift hasn't been billed.
+data AnswerBody is Json { lift_id: Text }
 
 const not_named = "the answer doesn't name the lift"
 
 // A proxy or a wrong URL can answer 200 or 404 too, so the answer has to name the lift.
 fn names_lift(response: web.Response, lift: LiftId) -> Bool {
   body = response.body.utf8() else return false
-  json.try_decode<Receipt>(body)?.lift_id == lift
+  json.try_decode<AnswerBody>(body)?.lift_id == lift
 }
 
 spec fn is_about(response: web.Response, lift: LiftId) -> Bool {
   response.body.utf8() is some(body)
-    and json.try_decode<Receipt>(body) is some(receipt)
-    and receipt.lift_id == lift
+    and json.try_decode<AnswerBody>(body) is some(answer)
+    and answer.lift_id == lift
 }
 
 spec fn is_receipt(response: web.Response, lift: LiftId) -> Bool {
@@ -77,7 +78,7 @@ spec fn is_receipt(response: web.Response, lift: LiftId) -> Bool {
 // What README.md says that the billing server hasn't billed.
 spec fn is_turned_away(sent: web.SendResult) -> Bool {
   sent is :not_sent(_) | :invalid(_)
-    or (sent.status() is some(status) and 400 <= status <= 499 and status != 409)
+    or (sent.status() is some(status) and 400 <= status <= 499 and status is not 408 | 409 | 499)
 }
 
 pub BillingServer is Billing {
@@ -164,10 +165,12 @@ pub BillingServer is Billing {
   }
 }
 
-// A 409 says that another request has used this key, and that one may have billed the lift.
+// A 4xx turns a charge away, but for three. A 409 says that another request has used this key, and
+// that one may have billed the lift. A 408 or a 499 can come from a gateway that stopped waiting
+// after it had passed the charge on.
 fn billed_nothing(attempt: web.SendResult) -> Bool {
   status = attempt.status() else return attempt.shows_not_done()
-  attempt.shows_not_done() and status is 400..=499 and status != 409
+  attempt.shows_not_done() and status is 400..=499 and status is not 408 | 409 | 499
 }
 
 fn read_answer(sent: web.SendResult, lift: LiftId, may_be_billed: Bool) -> Billing.submit {

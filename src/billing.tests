@@ -62,7 +62,9 @@ test "a charge that may have been made is unconfirmed" {
     [:stall],
     [:reset],
     [:status(500)],
+    [:status(408)],
     [:status(409)],
+    [:status(499)],
     [:stall, :status(422)],
     [response(503, "retry-after: 7200\r\n", "")],
     [response(507, "retry-after: 1\r\n", "")],
