@@ -22,7 +22,6 @@ pub table Status | is_open: Bool {
 pub data Outcome {
   status: Status,
   detail: Text = "",
-  is_outage: Bool = false,    // The trouble seems to be with a server, and not with this one lift.
   sent_to: Customer? = none,  // whose the old charge was, if it's for review or refunded
 }
 

@@ -10,7 +10,7 @@ import ./lifts { LiftId }
 import ./photos { Photo }
 import ./reconcile { Finding }
 import ./report { Status }
-import ./settle
+import ./settle { PutOff }
 
 // The proof holds for every answer that this port can give.
 pub port Chance {
@@ -142,7 +142,7 @@ World is Billing {
 }
 
 // One lift's turn in some run. Its verdict may differ from one run to the next.
-pub data Turn { finding: Finding, is_put_off: Bool }
+pub data Turn { finding: Finding, put_off: PutOff? }
 
 fn take_turn(edit world: World, turn: Turn) -> Status {
   proved require world.is_safe()
@@ -160,7 +160,7 @@ fn take_turn(edit world: World, turn: Turn) -> Status {
 
   world.turn_began = world.now
   with Ledger, Billing = edit world {
-    (settle.settle(turn.finding, turn.is_put_off).status) catch _ { :ledger_failed }
+    (settle.settle(turn.finding, turn.put_off).outcome.status) catch _ { :ledger_failed }
   }
 }
 

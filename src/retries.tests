@@ -31,7 +31,7 @@ GoodDay is Billing {
 
 with Chance, Photos, Ledger, Billing = GoodDay {}
 
-fn turn_of(id: LiftId) -> Turn { Turn { finding: samples.overage(id), is_put_off: false } }
+fn turn_of(id: LiftId) -> Turn { Turn { finding: samples.overage(id), put_off: none } }
 
 test "the model bills an overage once, whether or not its answer is lost" {
   Billing.submit.answer_next(each(:accepted, :unconfirmed("timed out")))

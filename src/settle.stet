@@ -1,5 +1,5 @@
-// Bills the overages: for each one, look it up, fetch the photo, mark the ledger, and then submit
-// the charge.
+// Bills the overages: for each one, look it up, fetch the photo, record the charge in the ledger,
+// and then submit it.
 import ./billing { Billing, Charge }
 import ./ledger { Entry, Ledger }
 import ./lifts { LiftId }
@@ -8,6 +8,22 @@ import ./reconcile { Finding, is_chosen }
 import ./report { Line, Outcome, Status }
 
 pub type Patience = Int where it >= 1
+
+// Why a run calls no server for a lift.
+pub table PutOff | detail: Str {
+  other_customer | "not tried, because the run is for another customer"
+  server_failing | "not tried, because a server keeps failing"
+}
+
+// What one lift's turn came to. An outage is trouble that seems to be with a server, and not with
+// this one lift.
+pub data Settled { outcome: Outcome, is_outage: Bool = false }
+
+// What's known of a charge that the billing server hasn't confirmed, and how that's reported.
+table Standing  | status: Status {
+  not_billed    | :not_billed
+  may_be_billed | :unconfirmed
+}
 
 // One lift's trouble doesn't hold up the others, and a later run takes up whatever is left. But a
 // stalled server costs minutes for each overage, so the calls stop once `patience` of them have met
@@ -68,19 +84,26 @@ pub fn settle_all(findings: [Finding], patience: Patience, customer: Str?) -> Li
 
   // Each line has the outcome of its own lift's turn.
   claim every line in result {
-    line.outcome.status is :ledger_failed or any settle(finding) returned outcome {
-      finding == line.finding and outcome == line.outcome
+    line.outcome.status is :ledger_failed or any settle(finding) returned settled {
+      finding == line.finding and settled.outcome == line.outcome
     }
   }
 
   var lines = List<Line>(), outages = 0
   for finding in findings {
-    is_put_off = outages >= patience or not is_chosen(finding.verdict.bin(), customer)
-    outcome = settle(finding, is_put_off) catch e {
-      Outcome { status: :ledger_failed, detail: e.message }
+    put_off: PutOff? = if not is_chosen(finding.verdict.bin(), customer) {
+      :other_customer
+    } else if outages >= patience {
+      :server_failing
+    } else {
+      none
     }
 
-    if outcome.is_outage { outages += 1 }
+    Settled { outcome, is_outage } = settle(finding, put_off) catch e {
+      ended(Outcome { status: :ledger_failed, detail: e.message })
+    }
+
+    if is_outage { outages += 1 }
     if outcome.status is :billed { outages = 0 }
     lines.push(Line { finding, outcome })
   }
@@ -88,8 +111,6 @@ pub fn settle_all(findings: [Finding], patience: Patience, customer: Str?) -> Li
   lines
 }
 
-// Only a lift that's put off for the servers' sake is listed with this detail.
-const not_tried = "not tried, because a server keeps failing"
 const not_in_ledger = "the billing server has a charge for this lift, but the ledger doesn't"
 
 fn charge_for(finding: Finding) -> Charge? {
@@ -119,32 +140,32 @@ spec fn is_to_bill(lift: LiftId, findings: [Finding], customer: Str?) -> Bool {
 }
 
 // A lift that's put off is only checked against the ledger, and is left for a later run.
-pub fn settle(finding: Finding, is_put_off: Bool) -> Outcome {
+pub fn settle(finding: Finding, put_off: PutOff?) -> Settled {
   claim if succeeds and finding.verdict is :overage(_) | :held(_) {
-    result.status.is_open or result.status is :billed | :already_billed | :refunded
+    result.outcome.status.is_open or result.outcome.status is :billed | :already_billed | :refunded
   }
 
   // A lift that was sent and is no longer due is never sent again. Only such a lift is `refunded`,
-  // and only if the office has marked it.
+  // and only if the office has said so.
   claim if succeeds {
     last ledger.entry(lift) returned found
       and lift == finding.lift.id
       and if found is some(entry) and not is_due(entry.charge, finding) {
-        result.status == if finding.is_refunded { :refunded } else { :review }
-          and result.sent_to == entry.charge.customer
+        result.outcome.status == if finding.is_refunded { :refunded } else { :review }
+          and result.outcome.sent_to == entry.charge.customer
           and Billing.submit never called
       } else {
-        result.status is not :review | :refunded and result.sent_to is none
+        result.outcome.status is not :review | :refunded and result.outcome.sent_to is none
       }
   }
 
   // No server is called for a held or void lift, or any other that isn't to be billed.
-  claim if is_put_off or finding.verdict is not :overage(_) {
+  claim if put_off is not none or finding.verdict is not :overage(_) {
     Billing.look_up never called and Photos.fetch never called and Billing.submit never called
   }
 
   claim Billing.submit.calls.size <= 1
-  claim if succeeds and result.status is :billed {
+  claim if succeeds and result.outcome.status is :billed {
     Billing.submit returned :accepted
       and last ledger.record(_, state) returned _
       and state is :billed
@@ -164,20 +185,19 @@ pub fn settle(finding: Finding, is_put_off: Bool) -> Outcome {
 
   due = charge_for(finding)
   entry = ledger.entry(finding.lift.id) else {
-    charge = due else return report.unbilled(finding)
-    return if is_put_off { left_over(false, not_tried) } else { bill(charge, was_sent: false) }
+    charge = due else return ended(report.unbilled(finding))
+    return bill(charge, :not_billed, put_off)
   }
 
   // The input has changed since this lift was sent. It's not billed again.
   if due != entry.charge {
     status: Status = if finding.is_refunded { :refunded } else { :review }
-    return Outcome { status, detail: describe(entry), sent_to: entry.charge.customer }
+    return ended(Outcome { status, detail: describe(entry), sent_to: entry.charge.customer })
   }
 
   match entry.state {
-    :billed => Outcome { status: :already_billed }
-    :sent if is_put_off => left_over(true, not_tried)
-    :sent => bill(entry.charge, was_sent: true)
+    :billed => ended(Outcome { status: :already_billed })
+    :sent => bill(entry.charge, :may_be_billed, put_off)
   }
 }
 
@@ -191,56 +211,62 @@ fn describe(entry: Entry) -> Text {
   "{verb} to {charge.customer} for bin {charge.bin_id} at {charge.time}"
 }
 
-// `was_sent` says that the ledger has this charge as unconfirmed. A lift with no entry is looked up
-// too, since this may not be the ledger that it was billed with. The key alone can't make a charge
-// safe to send, since the server may have forgotten an old key. The look-up alone can't either,
-// since a recent charge may still be on its way. Together they cover both.
-fn bill(charge: Charge, was_sent: Bool) -> Outcome {
+// `standing` is what the ledger says of this charge. A lift with no entry is looked up too, since
+// this may not be the ledger that it was billed with. The key alone can't make a charge safe to
+// send, since the server may have forgotten an old key. The look-up alone can't either, since a
+// recent charge may still be on its way. Together they cover both.
+fn bill(charge: Charge, standing: Standing, put_off: PutOff?) -> Settled {
+  if put_off is some(reason) { return left_over(standing, reason.detail) }
+
   deadline = billing.new_deadline()
   match Billing.look_up(charge.lift_id) {
-    :absent => send(charge, was_sent, deadline)
-    :present if was_sent => {
+    :absent => send(charge, standing, deadline)
+    :present if standing is :may_be_billed => {
       ledger.record(charge, :billed)
-      Outcome { status: :already_billed }
+      ended(Outcome { status: :already_billed })
     }
     // A look-up doesn't say who was billed, so there's nothing to write in the ledger.
-    :present => Outcome { status: :already_billed, detail: not_in_ledger }
-    :unknown(why) => outage(was_sent, "billing: {why}")
-    :timed_out | :canceled | :malformed => outage(was_sent, "billing: interrupted")
+    :present => ended(Outcome { status: :already_billed, detail: not_in_ledger })
+    :unknown(why) => outage(standing, "billing: {why}")
+    :timed_out | :canceled | :malformed => outage(standing, "billing: interrupted")
   }
 }
 
-fn send(charge: Charge, was_sent: Bool, deadline: Moment) -> Outcome {
+fn send(charge: Charge, standing: Standing, deadline: Moment) -> Settled {
   photo = match Photos.fetch(charge.lift_id) {
     :found(frame) => frame
-    :unavailable(why) => return left_over(was_sent, "no photo: {why}")
-    :failing(why) => return outage(was_sent, "no photo: {why}")
-    :timed_out | :canceled | :malformed => return outage(was_sent, "no photo: interrupted")
+    :unavailable(why) => return left_over(standing, "no photo: {why}")
+    :failing(why) => return outage(standing, "no photo: {why}")
+    :timed_out | :canceled | :malformed => return outage(standing, "no photo: interrupted")
   }
 
   ledger.record(charge, :sent)
   answer = Billing.submit(charge, photo, deadline)
 
-  // With its mark gone, the lift can be billed afresh once the schedule has been corrected.
-  if answer is :refused(_) | :unreachable(_) and not was_sent { ledger.forget(charge.lift_id) }
+  // With its entry gone, the lift can be billed afresh once the schedule has been corrected.
+  if answer is :refused(_) | :unreachable(_) and standing is :not_billed {
+    ledger.forget(charge.lift_id)
+  }
 
   match answer {
     :accepted => {
       ledger.record(charge, :billed)
-      Outcome { status: :billed }
+      ended(Outcome { status: :billed })
     }
-    :refused(why) => left_over(was_sent, "billing: {why}")
-    :unreachable(why) => outage(was_sent, "billing: {why}")
-    :unconfirmed(why) => outage(true, "billing: {why}")
-    :timed_out | :canceled | :malformed => outage(true, "billing: interrupted")
+    :refused(why) => left_over(standing, "billing: {why}")
+    :unreachable(why) => outage(standing, "billing: {why}")
+    :unconfirmed(why) => outage(:may_be_billed, "billing: {why}")
+    :timed_out | :canceled | :malformed => outage(:may_be_billed, "billing: interrupted")
   }
 }
 
-// The outcome of an overage that this run leaves for a later one.
-fn left_over(may_be_billed: Bool, detail: Str) -> Outcome {
-  Outcome { status: if may_be_billed { :unconfirmed } else { :not_billed }, detail }
+fn ended(take outcome: Outcome) -> Settled { Settled { outcome } }
+
+// An overage that this run leaves for a later one.
+fn left_over(standing: Standing, detail: Str) -> Settled {
+  ended(Outcome { status: standing.status, detail })
 }
 
-fn outage(may_be_billed: Bool, detail: Str) -> Outcome {
-  Outcome { ..left_over(may_be_billed, detail), is_outage: true }
+fn outage(standing: Standing, detail: Str) -> Settled {
+  Settled { ..left_over(standing, detail), is_outage: true }
 }

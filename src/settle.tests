@@ -223,6 +223,8 @@ test "a run for one customer calls nobody for the others, and a later run bills 
   findings = [overage("a", "bob"), overage("b", "anne"), flagged("c"), overage("d", "ann")]
   expect run(findings, patience: 1, customer: "ann")
     == [:unconfirmed, :not_billed, :flagged, :billed]
+  expect outcomes(findings[1..2], customer: "ann")[0].detail
+    == "not tried, because the run is for another customer"
   expect Billing.look_up.calls.map(call => call.args.lift) == ["a", "d"]
   expect Photos.fetch.calls.size == 2 and Billing.submit.calls.size == 2
   expect io.read("ledger/a.json") == entry and not io.exists("ledger/b.json")
