@@ -5,8 +5,24 @@ import ./columns
 import ./lifts { Lift }
 import ./schedule { Bin, BinId }
 
-pub type Decision = undecided | count(Bin) | void
+// Every finding has a decision and few are counts, so the bin is kept behind a pointer.
+pub type Decision = undecided | count(Frozen<Bin>) | void
 pub data Ruling { decision: Decision = :undecided, is_refunded: Bool = false }
+
+pub fn Ruling.is_blank(self) -> Bool { @decision is :undecided and not @is_refunded }
+
+// The words that `parse` reads back as this ruling.
+pub fn Ruling.decision_cell(self) -> Str {
+  match @decision {
+    :undecided => ""
+    :count(_) => "count"
+    :void => "void"
+  }
+}
+
+pub fn Ruling.refunded_cell(self) -> Str {
+  if @is_refunded { "yes" } else { "" }
+}
 
 // The rulings, by lift id.
 pub type Decisions = Map<Text, Ruling>
@@ -44,7 +60,7 @@ pub fn parse(text: Str, bins: [Bin], uploaded: [Lift]) -> Decisions {
 
     decisions[row.lift_id] = Ruling {
       decision: row.read_decision(bins, positions),
-      is_refunded: row.read_mark(),
+      is_refunded: row.read_refunded(),
     }
   }
 
@@ -66,13 +82,14 @@ fn Row.read_decision(self, bins: [Bin], positions: Map<BinId, Size>) -> Decision
   match @decision.lower_ascii() {
     "" => :undecided
     "void" => :void
-    "count" if @bin_id.to_u64() is some(id) and positions.get(id) is some(at) => :count(bins[at])
+    "count" if @bin_id.to_u64() is some(id) and positions.get(id) is some(at) =>
+      :count(Frozen.of(bins[at]))
     "count" => fail @bad("is counted against bin \"{@bin_id}\", which isn't on the schedule")
     else => fail @bad("has the decision \"{@decision}\", which isn't count, void or blank")
   }
 }
 
-fn Row.read_mark(self) -> Bool {
+fn Row.read_refunded(self) -> Bool {
   match @refunded.lower_ascii() {
     "" => false
     "yes" => true

@@ -24,7 +24,7 @@ test "the words may be in any case, and have spaces around them" {
   )
   expect read("{decision_header}a,{count}, 3\u{a0},\n\u{a0}b ,{void},,{yes}\nc,,,{yes}")
     == Map.of_pairs([
-      ("a", Ruling { decision: :count(bins()[1]) }),
+      ("a", Ruling { decision: :count(Frozen.of(bins()[1])) }),
       ("b", Ruling { decision: :void, is_refunded: true }),
       ("c", Ruling { is_refunded: true }),
     ])
@@ -41,7 +41,7 @@ test "a file that a spreadsheet saved is read" {
     + "\"seen,\r\ntwice\",,,void,'-d,,\r\n,,,,,,\r\na remark,,,,,,\r\n,,7,count,'007,,\r\n"
   expect read(text) == Map.of_pairs([
     ("-d", Ruling { decision: :void }),
-    ("007", Ruling { decision: :count(bins()[0]) }),
+    ("007", Ruling { decision: :count(Frozen.of(bins()[0])) }),
   ])
 }
 

@@ -81,7 +81,9 @@ pub fn LedgerFolder.admit(self, findings: [Finding], has_decisions: Bool) {
   // A lift that has ever been void has to be void or counted.
   claim if succeeds {
     last LedgerFolder.read_voids returned known and every finding in findings {
-      if known.has(finding.lift.id) { finding.verdict is :void(_) or finding.is_counted }
+      if known.has(finding.lift.id) {
+        finding.verdict is :void(_) or finding.ruling.decision is :count(_)
+      }
     }
   }
 
@@ -110,7 +112,7 @@ pub fn LedgerFolder.admit(self, findings: [Finding], has_decisions: Bool) {
 
   known = @read_voids()
   lost = findings.filter(finding => {
-    known.has(finding.lift.id) and finding.verdict is not :void(_) and not finding.is_counted
+    known.has(finding.lift.id) and finding.ruling.decision is :undecided
   })
 
   var refusals = List<Text>()
@@ -130,7 +132,8 @@ pub fn LedgerFolder.admit(self, findings: [Finding], has_decisions: Bool) {
 
   // What's there already is saved again, since its run may have been killed before it was synced.
   @mark()
-  voids = Set.of(findings.filter(finding => finding.verdict is :void(_)).map(void => void.lift.id))
+  voids =
+    Set.of(findings.filter(finding => finding.ruling.decision is :void).map(void => void.lift.id))
   if not voids.is_empty() { @save_voids(known.union(voids)) }
 }
 

@@ -51,7 +51,9 @@ claim before Billing.submit(charge, _, _) {
   last LedgerFolder.read_voids returned known
     and if known.has(charge.lift_id) {
       any read_findings returned found {
-        any finding in found.findings { finding.lift.id == charge.lift_id and finding.is_counted }
+        any finding in found.findings {
+          finding.lift.id == charge.lift_id and finding.ruling.decision is :count(_)
+        }
       }
     }
 }

@@ -20,13 +20,8 @@ pub table Doubt | reason: Str {
 // but counts for nobody.
 pub type Verdict = paid(Bin) | overage(Bin) | held(Bin) | void(Bin?) | flagged(Flag)
 
-pub data Finding {
-  lift: Lift,
-  verdict: Verdict,
-  doubt: Doubt? = none,
-  is_counted: Bool = false,
-  is_refunded: Bool = false,
-}
+pub data Finding { lift: Lift, verdict: Verdict, doubt: Doubt? = none, ruling: Ruling = Ruling {} }
+  where (verdict is :void(_)) == (ruling.decision is :void)
 
 pub fn Verdict.bin(self) -> Bin? {
   match self {
@@ -169,8 +164,8 @@ pub fn reconcile(
   }
 
   claim every finding in result {
-    finding.is_counted == (decision_on(finding.lift, decisions) is :count(_))
-      and finding.is_refunded == (decisions?.get(finding.lift.id)?.is_refunded == true)
+    finding.ruling.decision == decision_on(finding.lift, decisions)
+      and finding.ruling.is_refunded == (decisions?.get(finding.lift.id)?.is_refunded == true)
   }
 
   claim every at, finding in result { finding.doubt == due_doubt(finding, result[..at], decisions) }
@@ -223,8 +218,12 @@ pub fn reconcile(
       every customer: Customer { (left.in_doubt.get(customer) else 0) == 0 }
     }
 
-    Ruling { decision, is_refunded } = ruling_on(lift, decisions)
-    matched = if decision is :count(bin) { bin } else { day.find_match(lift.reading, tolerance) }
+    ruling = ruling_on(lift, decisions)
+    decision = ruling.decision
+    matched: Bin? = match decision {
+      :count(bin) => bin.value
+      :undecided | :void => day.find_match(lift.reading, tolerance)
+    }
 
     var doubt: Doubt? = none
     if decisions is not none and matched is some(bin) {
@@ -238,7 +237,7 @@ pub fn reconcile(
       some(bin) => left.count(bin, is_doubtful: doubt is not none)
     }
 
-    findings.push(Finding { lift, verdict, doubt, is_counted: decision is :count(_), is_refunded })
+    findings.push(Finding { lift, verdict, doubt, ruling })
   }
 
   findings

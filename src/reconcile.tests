@@ -109,7 +109,7 @@ fn Row.counts_for(self, customer: Str) -> Bool { @status != "void" and @bin?.cus
 fn model_rows(bins: [Bin], day_lifts: [Lift], decided: [Decision]) -> List<Row> {
   var rows = List<Row>()
   for at, lift in day_lifts {
-    shown = if decided[at] is :count(bin) { bin } else { model_match(bins, lift, 5) }
+    shown = if decided[at] is :count(bin) { bin.value } else { model_match(bins, lift, 5) }
     if decided[at] is :void or shown is none {
       status = if decided[at] is :void { "void" } else { "flagged" }
       rows.push(Row { bin: shown, status, doubt: none })
@@ -157,7 +157,7 @@ test "decisions, doubts and holds agree with a simple model" (
     decided.push(match sample.choice {
       :leave | :leave_out => :undecided
       :void => :void
-      :count(index) => :count(bins[index])
+      :count(index) => :count(Frozen.of(bins[index]))
     })
 
     if sample.choice is not :leave_out {

@@ -78,7 +78,7 @@ pub fn settle_all(findings: [Finding], patience: Patience, customer: Str?) -> Li
     if line.finding.verdict is :overage(_) | :held(_) {
       line.outcome.status.is_open
         or line.outcome.status is :billed | :already_billed
-        or (line.outcome.status is :refunded and line.finding.is_refunded)
+        or (line.outcome.status is :refunded and line.finding.ruling.is_refunded)
     }
   }
 
@@ -151,7 +151,7 @@ pub fn settle(finding: Finding, put_off: PutOff?) -> Settled {
     last ledger.entry(lift) returned found
       and lift == finding.lift.id
       and if found is some(entry) and not is_due(entry.charge, finding) {
-        result.outcome.status == if finding.is_refunded { :refunded } else { :review }
+        result.outcome.status == if finding.ruling.is_refunded { :refunded } else { :review }
           and result.outcome.sent_to == entry.charge.customer
           and Billing.submit never called
       } else {
@@ -191,7 +191,7 @@ pub fn settle(finding: Finding, put_off: PutOff?) -> Settled {
 
   // The input has changed since this lift was sent. It's not billed again.
   if due != entry.charge {
-    status: Status = if finding.is_refunded { :refunded } else { :review }
+    status: Status = if finding.ruling.is_refunded { :refunded } else { :review }
     return ended(Outcome { status, detail: describe(entry), sent_to: entry.charge.customer })
   }
 

@@ -3,7 +3,7 @@ import system { FakeDisk }
 import ./ledger { Ledger, LedgerFolder }
 import ./lifts { LiftId }
 import ./photos { Photo }
-import ./samples { flagged, overage }
+import ./samples { flagged, overage, refunded, with_verdict }
 import ./schedule { Bin }
 
 shared type Camera {}
@@ -110,10 +110,10 @@ test "a sent lift that's now held or void is for review, or refunded if marked, 
     :paid(bin),
     :overage(Bin { ..bin, id: 8 }),
   )
-  changed = Finding { ..overage("a"), verdict }
+  changed = with_verdict("a", verdict)
   review = outcomes([changed])[0]
   expect review.status == :review
-  expect outcomes([Finding { ..changed, is_refunded: true }])
+  expect outcomes([refunded(changed)])
     == [Outcome { status: :refunded, detail: review.detail, sent_to: "ann" }]
   expect Billing.look_up.calls.size == 1 and Photos.fetch.calls.size == 1
   expect Billing.submit.calls.size == 1
@@ -125,10 +125,10 @@ test "a refunded mark changes no other status" {
     overage("a"),
     overage("b"),
     flagged("c"),
-    Finding { ..overage("d"), verdict: :paid(bin) },
-    Finding { ..overage("e"), verdict: :held(bin) },
-    Finding { ..overage("f"), verdict: :void(bin) },
-  ].map(finding => Finding { ..finding, is_refunded: true })
+    with_verdict("d", :paid(bin)),
+    with_verdict("e", :held(bin)),
+    with_verdict("f", :void(bin)),
+  ].map(finding => refunded(finding))
 
   Photos.fetch.answer_next(:unavailable("status 404"))
   Billing.submit.answer_next(:unconfirmed("timed out"))
@@ -238,7 +238,7 @@ test "an old charge concerns the customer that it was sent for, and the one its 
 
   is_refunded = each(false, true)
   findings = [overage("a", "bob"), flagged("b"), overage("c", "bob"), flagged("d")].map(
-    finding => Finding { ..finding, is_refunded }
+    finding => if is_refunded { refunded(finding) } else { finding }
   )
   (customer, ids) = each<(Text?, Text)>((none, "abcd"), ("ann", "ab"), ("bob", "ac"), ("cy", ""))
   with Ledger = LedgerFolder.open("ledger") {

@@ -1,5 +1,6 @@
 // The sheet on which the office rules on a day's lifts. It can be passed back as the decisions.
 import csv
+import ./decisions { Ruling }
 import ./nearest { Area }
 import ./reconcile { Finding, is_chosen }
 import ./report
@@ -18,10 +19,6 @@ fn customers_with_holds(findings: [Finding]) -> Set<Customer> {
   }
 
   customers
-}
-
-fn has_ruling(finding: Finding) -> Bool {
-  finding.is_counted or finding.is_refunded or finding.verdict is :void(_)
 }
 
 // A doubtful lift that's paid is only worth a look if it may be why another is held.
@@ -44,9 +41,9 @@ fn cells(finding: Finding, bin: Bin?) -> List<Text> {
   outcome = report.unbilled(finding)
   [
     lift.id,
-    if finding.verdict is :void(_) { "void" } else if finding.is_counted { "count" } else { "" },
+    finding.ruling.decision_cell(),
     bin.map(shown => "{shown.id}") else "",
-    if finding.is_refunded { "yes" } else { "" },
+    finding.ruling.refunded_cell(),
     outcome.status.name,
     outcome.detail,
     "{lift.time}",
@@ -65,7 +62,7 @@ const columns: List<Text> = [
 pub fn to_csv(day: Schedule, findings: [Finding], customer: Str?) -> Text {
   // No ruling is left off the next sheet, whoever it's for.
   claim every finding in findings {
-    if finding.verdict is :void(_) or finding.is_counted or finding.is_refunded {
+    if finding.ruling != (Ruling {}) {
       any cells(listed, _) returned _ { listed == finding }
     }
   }
@@ -81,10 +78,7 @@ pub fn to_csv(day: Schedule, findings: [Finding], customer: Str?) -> Text {
   // It's asked to decide nobody else's.
   claim before cells(finding, shown) {
     if customer is some(name) {
-      (shown is some(bin) and bin.customer == name)
-        or finding.verdict is :void(_)
-        or finding.is_counted
-        or finding.is_refunded
+      (shown is some(bin) and bin.customer == name) or finding.ruling != Ruling {}
     }
   }
 
@@ -103,9 +97,10 @@ pub fn to_csv(day: Schedule, findings: [Finding], customer: Str?) -> Text {
   var out = csv.Writer.for_people(',', line_ending: :lf)
   out.write_row(columns)
   for finding in findings {
-    if not has_ruling(finding) and not needs_ruling(finding, with_holds) { continue }
+    has_ruling = not finding.ruling.is_blank()
+    if not has_ruling and not needs_ruling(finding, with_holds) { continue }
     bin = finding.verdict.bin() else suggest_bin(finding.lift.reading, day, by_tag, area)
-    if has_ruling(finding) or is_chosen(bin, customer) { out.write_row(cells(finding, bin)) }
+    if has_ruling or is_chosen(bin, customer) { out.write_row(cells(finding, bin)) }
   }
 
   out.take_text()

@@ -35,7 +35,7 @@ test "a worksheet that's passed back has the same rulings, and gives the same wo
     decision: Decision = match sample.choice {
       :leave => :undecided
       :void => :void
-      :count(pick) => :count(day.bins[pick])
+      :count(pick) => :count(Frozen.of(day.bins[pick]))
     }
 
     rulings[id] = Ruling { decision, is_refunded: sample.is_refunded }
