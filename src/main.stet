@@ -97,19 +97,23 @@ claim before report.to_csv(lines) {
 }
 
 // Each option reaches the code that obeys it, whichever command is run.
-claim before reconcile.reconcile(_, _, tolerance, _) {
+claim before reconcile.reconcile(_, _, tolerance, _, _) {
   any cli.read<Options> returned options { tolerance == options.tolerance }
 }
 
-claim before reconcile.reconcile(_, _, _, decided) {
+claim before reconcile.reconcile(_, _, _, decided, _) {
   any cli.read<Options> returned options {
-    if options.decisions is not none {
-      decided is some(given) and last decisions.parse returned read and identical(read, given)
-    } else if options.command is :worksheet(_, _) {
-      decided is some(given) and given.is_empty()
+    if options.decisions is none {
+      decided.is_empty()
     } else {
-      decided is none
+      last decisions.parse returned read and identical(read, decided)
     }
+  }
+}
+
+claim before reconcile.reconcile(_, _, _, _, looks_for_doubts) {
+  any cli.read<Options> returned options {
+    looks_for_doubts == (options.decisions is not none or options.command is :worksheet(_, _))
   }
 }
 
@@ -189,7 +193,12 @@ fn read_decisions(file: cli.File, bins: [Bin], uploaded: [Lift]) -> Decisions {
 
 data Reconciled { day: Schedule, findings: List<Finding> }
 
-fn read_findings(schedule_file: cli.File, uploads: Uploads, options: Options) -> Reconciled {
+fn read_findings(
+  schedule_file: cli.File,
+  uploads: Uploads,
+  options: Options,
+  looks_for_doubts: Bool,
+) -> Reconciled {
   // Each lift of each upload has exactly one finding, earliest first, and there are no others.
   claim if succeeds { input.parse_lifts.calls.size == uploads.size }
   claim if succeeds {
@@ -225,7 +234,7 @@ fn read_findings(schedule_file: cli.File, uploads: Uploads, options: Options) ->
     last reconcile.reconcile returned findings and findings == result.findings
   }
 
-  claim before reconcile.reconcile(day, _, _, _) {
+  claim before reconcile.reconcile(day, _, _, _, _) {
     any input.parse_schedule returned parsed { parsed.bins == day.bins }
       and every decisions.parse(_, bins, _) returned _ { bins == day.bins }
   }
@@ -267,10 +276,9 @@ fn read_findings(schedule_file: cli.File, uploads: Uploads, options: Options) ->
     fail CannotStart { message: "the lifts are 24 hours or more apart, from {ends.join(" to ")}" }
   }
 
-  decided: Decisions? = match options.decisions {
+  decided = match options.decisions {
     some(file) => read_decisions(file, day.bins, ordered)
-    none if options.command is :worksheet(_, _) => Decisions()  // It always looks for doubts.
-    none => none
+    none => Decisions()
   }
 
   if options.customer_name() is some(name) and not day.bins.any(bin => bin.customer == name) {
@@ -278,7 +286,7 @@ fn read_findings(schedule_file: cli.File, uploads: Uploads, options: Options) ->
   }
 
   // A run for one customer still counts the whole day, so that it gives the same verdicts.
-  findings = reconcile.reconcile(day, ordered, options.tolerance, decided)
+  findings = reconcile.reconcile(day, ordered, options.tolerance, decided, looks_for_doubts)
   Reconciled { day, findings }
 }
 
@@ -340,19 +348,21 @@ fn run(options: Options) -> Output {
   claim if options.command is not :bill(_, _, _) { bill never called }
 
   customer = options.customer_name()
+  has_decisions = options.decisions is not none
   match options.command {
     :preview(schedule_file, uploads) => {
-      lines = preview(read_findings(schedule_file, uploads, options).findings, customer)
+      found = read_findings(schedule_file, uploads, options, looks_for_doubts: has_decisions)
+      lines = preview(found.findings, customer)
       Output { text: report.to_csv(lines), lines }
     }
     :worksheet(schedule_file, uploads) => {
-      Reconciled { day, findings } = read_findings(schedule_file, uploads, options)
+      Reconciled { day, findings } =
+        read_findings(schedule_file, uploads, options, looks_for_doubts: true)
       Output { text: worksheet.to_csv(day, findings, customer), lines: preview(findings, customer) }
     }
     :bill(schedule_file, uploads, bill_options) => {
-      findings = read_findings(schedule_file, uploads, options).findings
-      has_decisions = options.decisions is not none
-      var lines = bill(findings, customer, bill_options, has_decisions)
+      found = read_findings(schedule_file, uploads, options, looks_for_doubts: has_decisions)
+      var lines = bill(found.findings, customer, bill_options, has_decisions)
       left_open = lines.filter(line => line.outcome.status.is_open and not line.concerns(customer))
       lines.retain(line => line.concerns(customer))
       Output { text: report.to_csv(lines), lines, left_open }

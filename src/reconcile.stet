@@ -56,12 +56,8 @@ pub spec fn overages(findings: [Finding], customer: Text) -> Int {
   findings.count(each => each.verdict is :overage(bin) | :held(bin) and bin.customer == customer)
 }
 
-pub spec fn decision_on(lift: Lift, decisions: Decisions?) -> Decision {
-  if decisions is some(all) and all.get(lift.id) is some(ruling) {
-    ruling.decision
-  } else {
-    :undecided
-  }
+pub spec fn decision_on(lift: Lift, decisions: Decisions) -> Decision {
+  if decisions.get(lift.id) is some(ruling) { ruling.decision } else { :undecided }
 }
 
 // A lift is void just if the office said so, and only a `count` sets the matching rules aside.
@@ -69,7 +65,7 @@ pub spec fn is_placed_rightly(
   finding: Finding,
   bins: [Bin],
   tolerance: Tolerance,
-  decisions: Decisions?,
+  decisions: Decisions,
 ) -> Bool {
   decision = decision_on(finding.lift, decisions)
   (finding.verdict is :void(_)) == (decision is :void) and match decision {
@@ -86,8 +82,8 @@ pub spec fn last_lifted(findings: [Finding], bin: BinId) -> Moment? {
   last_lifted(findings[..findings.size - 1], bin)
 }
 
-pub spec fn due_doubt(finding: Finding, earlier: [Finding], decisions: Decisions?) -> Doubt? {
-  if decisions is none or decision_on(finding.lift, decisions) is not :undecided { return none }
+pub spec fn due_doubt(finding: Finding, earlier: [Finding], decisions: Decisions) -> Doubt? {
+  if decision_on(finding.lift, decisions) is not :undecided { return none }
   bin = try finding.verdict.bin()
   if finding.lift.reading.tag is none { return :no_tag }
   if finding.lift.time - (try last_lifted(earlier, bin.id)) <= 30s { :repeat } else { none }
@@ -132,16 +128,15 @@ fn flag_for(lift: Lift, scheduled_tags: Set<Text>) -> Flag {
   if scheduled_tags.has(tag) { :too_far } else { :unknown_tag }
 }
 
-fn ruling_on(lift: Lift, decisions: Decisions?) -> Ruling { decisions?.get(lift.id) else Ruling {} }
-
 // Gives each lift a verdict. The lifts that come first use up a customer's paid lifts, so a late
 // upload can add overages, but never takes back one that may already have been billed, though it
-// can put one in doubt. Doubts are looked for only if there are `decisions`, even empty ones.
+// can put one in doubt.
 pub fn reconcile(
   day: Schedule,
   lifts: [Lift],
   tolerance: Tolerance,
-  decisions: Decisions? = none,
+  decisions: Decisions,
+  looks_for_doubts: Bool,
 ) -> List<Finding> {
   // A schedule has one day's paid lifts, so another day's lifts would be taken for overages.
   proved require fits_in_a_day(lifts)
@@ -165,10 +160,13 @@ pub fn reconcile(
 
   claim every finding in result {
     finding.ruling.decision == decision_on(finding.lift, decisions)
-      and finding.ruling.is_refunded == (decisions?.get(finding.lift.id)?.is_refunded == true)
+      and finding.ruling.is_refunded == (decisions.get(finding.lift.id)?.is_refunded == true)
   }
 
-  claim every at, finding in result { finding.doubt == due_doubt(finding, result[..at], decisions) }
+  claim every at, finding in result {
+    finding.doubt
+      == if looks_for_doubts { due_doubt(finding, result[..at], decisions) } else { none }
+  }
 
   // An overage is held just if it's doubtful, or would be paid with the doubtful lifts left out.
   claim every at, finding in result {
@@ -179,9 +177,9 @@ pub fn reconcile(
     }
   }
 
-  // With decisions, nobody is billed for a lift that the office voided, or on a guess at its bin.
+  // If doubts are looked for, nobody is billed for a void lift, or on a guess at a lift's bin.
   claim every finding in result {
-    if decisions is not none and finding.verdict is :overage(bin) {
+    if looks_for_doubts and finding.verdict is :overage(bin) {
       match decision_on(finding.lift, decisions) {
         :undecided => bin.tag is not none and bin.tag == finding.lift.reading.tag
         :count(named) => bin == named
@@ -190,8 +188,8 @@ pub fn reconcile(
     }
   }
 
-  // Without them, nothing is held.
-  claim if decisions is none {
+  // Otherwise, nothing is held.
+  claim if not looks_for_doubts {
     every finding in result { finding.verdict is not :held(_) }
   }
 
@@ -210,15 +208,15 @@ pub fn reconcile(
           == max(paid_lifts(day.bins, customer) - undoubted_lifts(findings, customer), 0)
     }
 
-    invariant if decisions is not none {
+    invariant if looks_for_doubts {
       every bin: BinId { lifted_at.get(bin) == last_lifted(findings, bin) }
     }
 
-    invariant if decisions is none {
+    invariant if not looks_for_doubts {
       every customer: Customer { (left.in_doubt.get(customer) else 0) == 0 }
     }
 
-    ruling = ruling_on(lift, decisions)
+    ruling = decisions.get(lift.id) else Ruling {}
     decision = ruling.decision
     matched: Bin? = match decision {
       :count(bin) => bin.value
@@ -226,7 +224,7 @@ pub fn reconcile(
     }
 
     var doubt: Doubt? = none
-    if decisions is not none and matched is some(bin) {
+    if looks_for_doubts and matched is some(bin) {
       if decision is :undecided { doubt = doubt_about(lift, lifted_at.get(bin.id)) }
       lifted_at[bin.id] = lift.time
     }

@@ -30,6 +30,10 @@ fn lifts_of(samples: [SampleLift]) -> List<Lift> {
   })
 }
 
+fn without_decisions(day: Schedule, day_lifts: [Lift], tolerance: Tolerance) -> List<Finding> {
+  reconcile(day, day_lifts, tolerance, Decisions(), looks_for_doubts: false)
+}
+
 // The spec's words, done the slow way.
 fn model_match(bins: [Bin], lift: Lift, tolerance: Int) -> Bin? {
   here = lift.reading.position
@@ -51,7 +55,7 @@ test "matches and overage counts agree with a simple model" (
   tolerance: Few,
 ) {
   (bins, day_lifts) = (bins_of(sample_bins), lifts_of(sample_lifts))
-  findings = reconcile(Schedule(bins), day_lifts, tolerance)
+  findings = without_decisions(Schedule(bins), day_lifts, tolerance)
   expected = day_lifts.map(lift => model_match(bins, lift, tolerance))
   expect findings.map(finding => finding.verdict.bin()) == expected
 
@@ -74,8 +78,8 @@ test "a late upload never takes back an overage" (
     if not is_late { early.push(all[at]) }
   }
 
-  in_the_end = reconcile(day, all, 3)
-  for finding in reconcile(day, early, 3) {
+  in_the_end = without_decisions(day, all, 3)
+  for finding in without_decisions(day, early, 3) {
     if finding.verdict is :overage(_) { expect in_the_end.has(finding) }
   }
 }
@@ -87,7 +91,7 @@ test "a flag says why the lift matched no bin" {
     SampleLift { x: 3, y: 3, tag: 0 },
     SampleLift { x: 0, y: 0, tag: 1 },
   ])
-  expect reconcile(day, far_lifts, 1).map(finding => finding.verdict)
+  expect without_decisions(day, far_lifts, 1).map(finding => finding.verdict)
     == [:flagged(:untagged), :flagged(:too_far), :flagged(:unknown_tag)]
 }
 
@@ -165,7 +169,8 @@ test "decisions, doubts and holds agree with a simple model" (
     }
   }
 
-  rows = reconcile(Schedule(bins), day_lifts, 5, rulings).map(finding => Row {
+  findings = reconcile(Schedule(bins), day_lifts, 5, rulings, looks_for_doubts: true)
+  rows = findings.map(finding => Row {
     bin: finding.verdict.bin(),
     status: report.unbilled(finding).status.name,
     doubt: finding.doubt,

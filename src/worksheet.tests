@@ -16,7 +16,7 @@ type Choice = leave | void | count(Pick)
 data Sample { x: Place, tag: Pick?, is_late: Bool, choice: Choice, is_refunded: Bool }
 
 fn sheet(day: Schedule, day_lifts: [Lift], rulings: Decisions, customer: Str?) -> Text {
-  to_csv(day, reconcile.reconcile(day, day_lifts, 4, rulings), customer)
+  to_csv(day, reconcile.reconcile(day, day_lifts, 4, rulings, looks_for_doubts: true), customer)
 }
 
 test "a worksheet that's passed back has the same rulings, and gives the same worksheet" (
