@@ -10,10 +10,11 @@ import io
 import system
 import unicode
 import web
+import ./admission { PartlySaved }
 import ./billing { Billing, BillingServer, RequestsPerSecond }
 import ./decisions { Decisions }
 import ./input
-import ./ledger { HalfMarked, Ledger, LedgerError, LedgerFolder }
+import ./ledger { Ledger, LedgerError, LedgerFolder }
 import ./lifts { Lift }
 import ./photos { PhotoServer, Photos }
 import ./reconcile { Finding }
@@ -25,14 +26,14 @@ import ./worksheet
 // Every charge and ledger entry goes through `settle_all`, so its claims cover the whole program.
 claim never uses Billing except [settle.settle_all]
 claim never uses Ledger except [settle.settle_all]
-claim never uses files except [files.read, LedgerFolder.open, LedgerFolder.admit, settle.settle_all]
+claim never uses files except [files.read, LedgerFolder.open, admission.admit, settle.settle_all]
 claim never uses network except [connect, settle.settle_all]
 claim before settle.settle_all { settle.settle_all never called }
 
 // Nothing is billed until the ledger has let the run in, knowing its findings and whether it has
 // decisions.
 claim before settle.settle_all(findings, _, _) {
-  last LedgerFolder.admit(_, admitted, has_decisions) returned _
+  last admission.admit(_, admitted, has_decisions) returned _
     and admitted == findings
     and any cli.read<Options> returned options { has_decisions == (options.decisions is not none) }
 }
@@ -41,14 +42,14 @@ claim before settle.settle_all(findings, _, _) {
 claim before settle.settle_all(findings, _, _) {
   every finding in findings {
     if finding.verdict is :void(_) {
-      any LedgerFolder.save_voids(_, saved) returned _ { saved.has(finding.lift.id) }
+      any admission.save_voids(_, saved) returned _ { saved.has(finding.lift.id) }
     }
   }
 }
 
 // Nobody is charged for a lift that was once void, unless the office has counted it.
 claim before Billing.submit(charge, _, _) {
-  last LedgerFolder.read_voids returned known
+  last admission.read_voids returned known
     and if known.has(charge.lift_id) {
       any read_findings returned found {
         any finding in found.findings {
@@ -310,11 +311,11 @@ fn bill(
     fail CannotStart { message: e.message }
   }
 
-  book.admit(findings, has_decisions) catch e {
+  admission.admit(book, findings, has_decisions) catch e {
     match e {
       LedgerError(refusal) => fail CannotStart { message: refusal.message }
       // It isn't safe to bill, and it's too late to say that the ledger is unchanged.
-      HalfMarked(trouble) => return findings.map(finding => Line {
+      PartlySaved(trouble) => return findings.map(finding => Line {
         finding,
         outcome: Outcome { status: :ledger_failed, detail: trouble.message },
       })
@@ -391,7 +392,7 @@ fn main() -> u8 {
   // A run that couldn't start has sent nothing, and wasn't let into the ledger.
   claim if run failed _ { result == 2 and settle.settle_all never called }
   claim if result == 2 {
-    not LedgerFolder.admit returned _ and not LedgerFolder.admit failed HalfMarked(_)
+    not admission.admit returned _ and not admission.admit failed PartlySaved(_)
   }
 
   options = cli.read<Options>("binlift", reject_repeats: true) catch e { return cli.report(e) }

@@ -61,7 +61,7 @@ test "a run without decisions is refused during or after one with them" {
   })
 }
 
-test "nothing is sent if the ledger's mark can't be saved" {
+test "nothing is sent if needs-decisions.txt can't be saved" {
   with_tool(() => {
     decide([])
     before = ledger_files()
@@ -80,7 +80,7 @@ test "nothing is sent if the ledger's mark can't be saved" {
   })
 }
 
-test "if the ledger's mark is half saved, a customer's bill still lists only their lifts" {
+test "if needs-decisions.txt is half saved, a customer's bill still lists only their lifts" {
   with_tool(() => {
     decide([])
     main_host().edit_disk(disk => { disk.syncs_before_failure = 1 })
@@ -98,7 +98,7 @@ test "wherever a run with decisions is cut off, a rerun without them bills no he
     run = simulate(() => run_command(decided_bill))
     power_loss()
 
-    // A run that was stopped before it marked the ledger has called nobody, and hasn't started.
+    // A run that was stopped before it saved this file has called nobody, and hasn't started.
     if read_file("ledger/needs-decisions.txt") is none {
       expect_no_calls(since)
       expect not run.stdout.contains(",held,")

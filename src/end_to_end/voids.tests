@@ -59,7 +59,7 @@ test "nothing is sent if the voids can't be saved" {
     write_two_overages()
     decide(["L1,void,,"])
 
-    // The mark takes the first two syncs.
+    // needs-decisions.txt takes the first two syncs.
     main_host().edit_disk(disk => { disk.syncs_before_failure = each(2, 3) })
     since = checkpoint()
     run = run_command(decided_bill)
@@ -166,7 +166,7 @@ test "whatever later bills are told, a lift that was void is charged for only if
 ) {
   with_tool(() => {
     write_two_overages()
-    var ever_void = Set<Text>(), is_marked = false
+    var ever_void = Set<Text>(), has_had_decisions = false
     for drawn in bills {
       voids = drawn.lifts_where(told => told is :void | :void_and_refunded)
       counted = drawn.lifts_where(told => told is :counted)
@@ -181,13 +181,13 @@ test "whatever later bills are told, a lift that was void is charged for only if
 
       // It's refused just when it has to be, and then it says which lifts, and does nothing.
       expect (run.exit_code == 2)
-        == (not lost.is_empty() or (is_marked and not drawn.has_decisions))
+        == (not lost.is_empty() or (has_had_decisions and not drawn.has_decisions))
       expect lost.is_empty() or run.stderr.ends_with(": {lost.join(", ")}\n")
       if run.exit_code == 2 {
         expect_no_calls(since)
         expect ledger_files() == before
       } else if drawn.has_decisions {
-        is_marked = true
+        has_had_decisions = true
       }
 
       power_loss()
