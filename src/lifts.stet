@@ -13,6 +13,10 @@ pub data Lift { id: LiftId, time: Moment, reading: Reading }
 pub data ConflictingLifts { id: LiftId }
 pub data TooFarApart { earliest: Lift, latest: Lift }
 
+pub spec fn was_uploaded(lift: Lift, uploads: [List<Lift>]) -> Bool {
+  any upload in uploads { upload.has(lift) }
+}
+
 pub spec fn has_distinct_ids(lifts: [Lift]) -> Bool {
   every i in 0..lifts.size {
     every j in i + 1..lifts.size { lifts[i].id != lifts[j].id }
@@ -37,11 +41,10 @@ pub spec fn fits_in_a_day(lifts: [Lift]) -> Bool {
 
 // Returns each lift once, earliest first. A unit may upload an event again, which is harmless, but
 // two different events can't share an id.
-pub fn in_order(uploaded: [Lift]) -> List<Lift> {
+pub fn in_order(uploads: [List<Lift>]) -> List<Lift> {
   // Each uploaded lift is there exactly once, and there's nothing else.
   claim if succeeds {
-    every lift in uploaded { result.has(lift) }
-      and every lift in result { uploaded.has(lift) }
+    every lift: Lift { result.has(lift) == was_uploaded(lift, uploads) }
       and has_distinct_ids(result)
   }
 
@@ -49,19 +52,35 @@ pub fn in_order(uploaded: [Lift]) -> List<Lift> {
 
   // The uploads are refused only over an id that two different events really share.
   claim if fails ConflictingLifts(conflict) {
-    any one in uploaded {
-      any other in uploaded {
-        one.id == conflict.id and other.id == conflict.id and one != other
+    any one: Lift {
+      any other: Lift {
+        was_uploaded(one, uploads)
+          and was_uploaded(other, uploads)
+          and one.id == conflict.id
+          and other.id == conflict.id
+          and one != other
       }
     }
   }
 
   var by_id = Map<LiftId, Lift>()
-  for at, lift in uploaded {
-    invariant every seen in uploaded[..at] { by_id.get(seen.id) == seen }
-    invariant every id, kept in by_id { kept.id == id and uploaded.has(kept) }
+  for done, upload in uploads {
+    invariant every earlier in uploads[..done] {
+      every seen in earlier { by_id.get(seen.id) == seen }
+    }
 
-    if by_id.get_or_insert(lift.id, lift) != lift { fail ConflictingLifts { id: lift.id } }
+    invariant every id, kept in by_id { kept.id == id and was_uploaded(kept, uploads) }
+
+    for at, lift in upload {
+      invariant every earlier in uploads[..done] {
+        every seen in earlier { by_id.get(seen.id) == seen }
+      }
+
+      invariant every seen in upload[..at] { by_id.get(seen.id) == seen }
+      invariant every id, kept in by_id { kept.id == id and was_uploaded(kept, uploads) }
+
+      if by_id.get_or_insert(lift.id, lift) != lift { fail ConflictingLifts { id: lift.id } }
+    }
   }
 
   by_id.values().sorted_by(lift => (lift.time, lift.id[..]))

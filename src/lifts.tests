@@ -1,12 +1,12 @@
 import ./samples { lift_at }
 
 test "lifts are ordered by time and then by id, and a repeated upload counts once" {
-  uploaded = [lift_at("a", 9), lift_at("c", 5), lift_at("b", 5), lift_at("a", 9)]
-  expect in_order(uploaded).map(lift => lift.id).join(" ") == "b c a"
+  uploaded: List<Lift> = [lift_at("a", 9), lift_at("c", 5), lift_at("b", 5), lift_at("a", 9)]
+  expect in_order([uploaded]).map(lift => lift.id).join(" ") == "b c a"
 }
 
 test "two different lifts can't share an id" {
-  expect in_order([lift_at("a", 1), lift_at("a", 2)]) fails ConflictingLifts { id: "a" }
+  expect in_order([[lift_at("a", 1), lift_at("a", 2)]]) fails ConflictingLifts { id: "a" }
 }
 
 test "an id has up to 200 letters, digits, - or _" {

@@ -14,12 +14,12 @@ import ./admission { PartlySaved }
 import ./billing { Billing, BillingServer, RequestsPerSecond }
 import ./decisions { Decisions }
 import ./input
+import ./input_files { CannotStart }
 import ./ledger { Ledger, LedgerError, LedgerFolder }
-import ./lifts { Lift }
 import ./photos { PhotoServer, Photos }
 import ./reconcile { Finding }
 import ./report { Line, Outcome }
-import ./schedule { Bin, Schedule, Tolerance }
+import ./schedule { Schedule, Tolerance }
 import ./settle
 import ./worksheet
 
@@ -177,18 +177,9 @@ BillOptions is cli.Cli {
   ledger as "--ledger FOLDER", rate as "--rate N", patience as "--patience N"
 }
 
-// A problem that stops the run before it has sent anything.
-data CannotStart { message: Text }
-
-fn read_text(file: cli.File) -> Text {
-  io.read_text(file.path()) catch e { fail CannotStart { message: e.unquoted() } }
-}
-
-// A spreadsheet may save the office's remarks in its own encoding. The cells that matter are ASCII.
-fn read_decisions(file: cli.File, bins: [Bin], uploaded: [Lift]) -> Decisions {
-  bytes = io.read(file.path()) catch e { fail CannotStart { message: e.unquoted() } }
-  decisions.parse(bytes.utf8_lossy(), bins, uploaded) catch e {
-    fail CannotStart { message: "{file.path().display()}: {e}" }
+fn check_customer(day: Schedule, name: Str) {
+  if not day.bins.any(bin => bin.customer == name) {
+    fail CannotStart { message: "no customer on the schedule is spelled \"{name}\"" }
   }
 }
 
@@ -200,25 +191,11 @@ fn read_findings(
   options: Options,
   looks_for_doubts: Bool,
 ) -> Reconciled {
-  // Each lift of each upload has exactly one finding, earliest first, and there are no others.
-  claim if succeeds { input.parse_lifts.calls.size == uploads.size }
+  // Each of the uploads' lifts has a finding, in the same order, and there are no others.
   claim if succeeds {
-    every input.parse_lifts returned parsed {
-      every lift in parsed {
-        any finding in result.findings { finding.lift == lift }
-      }
-    }
-  }
-
-  claim if succeeds {
-    every finding in result.findings {
-      any input.parse_lifts returned parsed { parsed.has(finding.lift) }
-    }
-  }
-
-  claim if succeeds {
-    ordered = result.findings.map(finding => finding.lift)
-    lifts.has_distinct_ids(ordered) and lifts.is_earliest_first(ordered)
+    last input_files.read_lifts(files) returned ordered
+      and identical(files, uploads)
+      and result.findings.map(finding => finding.lift) == ordered
   }
 
   claim if succeeds and options.decisions is none {
@@ -240,51 +217,14 @@ fn read_findings(
       and every decisions.parse(_, bins, _) returned _ { bins == day.bins }
   }
 
-  schedule_text = read_text(schedule_file)
-  day = input.parse_schedule(schedule_text) catch e {
-    fail CannotStart { message: "{schedule_file.path().display()}: {e}" }
-  }
-
-  var uploaded = List<Lift>()
-  var sources = List<Size>()  // For each of those lifts, this has the position of its upload.
-  for at, upload in uploads {
-    invariant every input.parse_lifts returned parsed {
-      every lift in parsed { uploaded.has(lift) }
-    }
-
-    invariant every lift in uploaded {
-      any input.parse_lifts returned parsed { parsed.has(lift) }
-    }
-
-    text = read_text(upload)
-    uploaded += input.parse_lifts(text) catch e {
-      fail CannotStart { message: "{upload.path().display()}: {e}" }
-    }
-
-    sources.grow_to(uploaded.size, at)
-  }
-
-  ordered = lifts.in_order(uploaded) catch e {
-    fail CannotStart { message: "two different lifts have the id {e.id}" }
-  }
-
-  lifts.check_one_day(ordered) catch e {
-    ends = [e.earliest, e.latest].map(lift => {
-      at = uploaded.find(lift) else panic("each lift is from an upload")
-      "{lift.id} at {lift.time} in {uploads[sources[at]].path().display()}"
-    })
-
-    fail CannotStart { message: "the lifts are 24 hours or more apart, from {ends.join(" to ")}" }
-  }
-
+  day = input_files.read_schedule(schedule_file)
+  ordered = input_files.read_lifts(uploads)
   decided = match options.decisions {
-    some(file) => read_decisions(file, day.bins, ordered)
+    some(file) => input_files.read_decisions(file, day.bins, ordered)
     none => Decisions()
   }
 
-  if options.customer_name() is some(name) and not day.bins.any(bin => bin.customer == name) {
-    fail CannotStart { message: "no customer on the schedule is spelled \"{name}\"" }
-  }
+  if options.customer_name() is some(name) { check_customer(day, name) }
 
   // A run for one customer still counts the whole day, so that it gives the same verdicts.
   findings = reconcile.reconcile(day, ordered, options.tolerance, decided, looks_for_doubts)
