@@ -270,15 +270,14 @@ fn bill(
   }
 }
 
-fn preview(findings: [Finding], customer: Str?) -> List<Line> {
-  var lines = findings.map(finding => Line { finding, outcome: report.unbilled(finding) })
-  lines.retain(line => line.concerns(customer))
-  lines
-}
-
-// What a command prints, and the lines that its summary and exit code go by. `left_open` has the
+// `text` is what a command prints, and `lines` are what its summary counts. `left_open` has the
 // lifts that a `bill` for one customer doesn't list, though they need attention.
-data Output { text: Text, lines: List<Line>, left_open: List<Line> = [] }
+data Output { text: Text, lines: List<Line>, exit_code: u8, left_open: List<Line> = [] }
+
+fn report_output(take lines: List<Line>) -> Output {
+  is_open = lines.any(line => line.outcome.status.is_open)
+  Output { text: report.to_csv(lines), lines, exit_code: if is_open { 1 } else { 0 } }
+}
 
 fn run(options: Options) -> Output {
   claim if succeeds and options.command is not :worksheet(_, _) {
@@ -293,20 +292,20 @@ fn run(options: Options) -> Output {
   match options.command {
     :preview(schedule_file, uploads) => {
       found = read_findings(schedule_file, uploads, options, looks_for_doubts: has_decisions)
-      lines = preview(found.findings, customer)
-      Output { text: report.to_csv(lines), lines }
+      report_output(report.for_customer(report.unbilled_lines(found.findings), customer))
     }
     :worksheet(schedule_file, uploads) => {
       Reconciled { day, findings } =
         read_findings(schedule_file, uploads, options, looks_for_doubts: true)
-      Output { text: worksheet.to_csv(day, findings, customer), lines: preview(findings, customer) }
+      text = worksheet.to_csv(day, findings, customer)
+      lines = report.for_customer(report.unbilled_lines(findings), customer)
+      Output { text, lines, exit_code: 0 }  // Held lifts are what a worksheet is for.
     }
     :bill(schedule_file, uploads, bill_options) => {
       found = read_findings(schedule_file, uploads, options, looks_for_doubts: has_decisions)
-      var lines = bill(found.findings, customer, bill_options, has_decisions)
+      lines = bill(found.findings, customer, bill_options, has_decisions)
       left_open = lines.filter(line => line.outcome.status.is_open and not line.concerns(customer))
-      lines.retain(line => line.concerns(customer))
-      Output { text: report.to_csv(lines), lines, left_open }
+      Output { ..report_output(report.for_customer(lines, customer)), left_open }
     }
   }
 }
@@ -345,7 +344,5 @@ fn main() -> u8 {
     io.print_error("binlift: left for a run without --customer: {report.summary(output.left_open)}")
   }
 
-  is_open = options.command is not :worksheet(_, _)
-    and output.lines.any(line => line.outcome.status.is_open)
-  finish(if is_open { 1 } else { 0 }, report.summary(output.lines))
+  finish(output.exit_code, report.summary(output.lines))
 }

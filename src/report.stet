@@ -38,6 +38,11 @@ pub fn Line.concerns(self, customer: Str?) -> Bool {
   is_chosen(@finding.verdict.bin(), customer) or @outcome.sent_to == customer
 }
 
+pub fn for_customer(take lines: List<Line>, customer: Str?) -> List<Line> {
+  lines.retain(line => line.concerns(customer))
+  lines
+}
+
 // The outcome of a lift that billing hasn't touched.
 pub fn unbilled(finding: Finding) -> Outcome {
   match finding.verdict {
@@ -47,6 +52,13 @@ pub fn unbilled(finding: Finding) -> Outcome {
     :void(_) => Outcome { status: :void }
     :flagged(flag) => Outcome { status: :flagged, detail: flag.reason }
   }
+}
+
+pub fn unbilled_lines(take findings: List<Finding>) -> List<Line> {
+  var lines = List<Line>()
+  lines.reserve(findings.size)
+  for finding in take findings { lines.push(Line { outcome: unbilled(finding), finding }) }
+  lines
 }
 
 pub fn to_csv(lines: [Line]) -> Text {
