@@ -55,6 +55,9 @@ pub fn unbilled(finding: Finding) -> Outcome {
 }
 
 pub fn unbilled_lines(take findings: List<Finding>) -> List<Line> {
+  claim result == (old findings).map(finding => Line { finding, outcome: unbilled(finding) })
+
+  // Moving the findings is quicker than `map`, which would copy them.
   var lines = List<Line>()
   lines.reserve(findings.size)
   for finding in take findings { lines.push(Line { outcome: unbilled(finding), finding }) }
