@@ -65,12 +65,6 @@ pub fn in_order(uploads: [List<Lift>]) -> List<Lift> {
 
   var by_id = Map<LiftId, Lift>()
   for done, upload in uploads {
-    invariant every earlier in uploads[..done] {
-      every seen in earlier { by_id.get(seen.id) == seen }
-    }
-
-    invariant every id, kept in by_id { kept.id == id and was_uploaded(kept, uploads) }
-
     for at, lift in upload {
       invariant every earlier in uploads[..done] {
         every seen in earlier { by_id.get(seen.id) == seen }
