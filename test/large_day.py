@@ -3,16 +3,16 @@
 
 Each story has its own folder, ledger and servers, so it can be read and changed alone.
 """
-import base64
-import contextlib
 import csv
 import io
-import json
 import os
 import subprocess
+import sys
 import threading
 from collections import Counter, namedtuple
-from http.server import BaseHTTPRequestHandler, ThreadingHTTPServer
+
+sys.path.insert(0, os.path.join(os.path.dirname(__file__), "..", "example"))
+from servers import Servers
 
 BINS = 100_000
 OVERAGES = [f"again-{n}" for n in range(0, BINS, 1000)]
@@ -25,64 +25,30 @@ DECIDED_BILL = f"{BILL} lost.csv --decisions decisions.csv"
 WORKSHEET = "worksheet schedule.csv lifts.csv lost.csv"
 
 
-class Handler(BaseHTTPRequestHandler):
-    protocol_version = "HTTP/1.1"
-    disable_nagle_algorithm = True
-
-    def reply(self, status, media_type, body):
-        self.send_response(status)
-        self.send_header("content-type", media_type)
-        self.send_header("content-length", str(len(body)))
-        self.end_headers()
-        with contextlib.suppress(ConnectionError):  # The program hangs up on a frame that's too large.
-            self.wfile.write(body)
-
-    def name_lift(self, status, lift):
-        self.reply(status, "application/json", json.dumps({"lift_id": lift}).encode())
-
-    def do_GET(self):
-        kind, lift = self.path.split("/")[1:3]
-        if kind == "lifts":
-            self.reply(200, "image/jpeg", self.server.frame(lift))
-        else:
-            self.name_lift(200 if lift in self.server.charges else 404, lift)
-
-    def do_POST(self):
-        charge = json.loads(self.rfile.read(int(self.headers["content-length"])))
-        lift = charge["lift_id"]
-        if base64.b64decode(charge["photo"]) != self.server.frame(lift):
-            return self.name_lift(422, lift)
-
-        self.server.charges[lift] += 1
-        if self.server.charges.total() == self.server.unanswered_charge:
-            self.server.lost_its_answer.set()
-        else:
-            self.name_lift(201, lift)
-
-    def log_message(self, *_):
-        pass
-
-
-class Servers(ThreadingHTTPServer):
-    """Both servers. This billing server ignores keys, so any repeated charge shows."""
+class ScriptedServers(Servers):
+    """The example's stand-ins, with frames of any size and a charge that gets no answer."""
 
     def __init__(self):
-        super().__init__(("127.0.0.1", 0), Handler)
-        self.charges = Counter()
+        super().__init__()
         self.frame_sizes = {}
-        self.unanswered_charge = None  # This one, counting from 1, is billed but gets no answer.
+        self.unanswered_charge = None  # This counts from 1.
         self.lost_its_answer = threading.Event()
 
     def frame(self, lift):
         return lift.encode().ljust(self.frame_sizes.get(lift, 50_000), b"\xff")
+
+    def answers_charge(self):
+        if self.charges.total() != self.unanswered_charge:
+            return True
+        self.lost_its_answer.set()
+        return False
 
 
 Result = namedtuple("Result", "stdout stderr rows")
 
 
 def start(servers, command):
-    url = f"http://127.0.0.1:{servers.server_port}"
-    env = dict(os.environ, PHOTO_URL=url, PHOTO_TOKEN="p", BILLING_URL=url, BILLING_TOKEN="b")
+    env = servers.environment()
     pipes = dict(stdout=subprocess.PIPE, stderr=subprocess.PIPE, text=True)
     return subprocess.Popen([env["PROGRAM"], *command.split()], env=env, **pipes)
 
@@ -220,7 +186,5 @@ for story in [
     os.makedirs(os.path.join(folder, "ledger"))
     os.chdir(folder)
     write_day()
-    with Servers() as servers:
-        threading.Thread(target=servers.serve_forever, daemon=True).start()
+    with ScriptedServers() as servers:
         story(servers)
-        servers.shutdown()
